@@ -1,0 +1,108 @@
+// Says what a valid assignment is, and what a best one is, and has a check that recognizes both.
+//
+// The solver never sees the caller's items or tests. A requirement is an index into `needs`, which
+// has its number of places, and what fills those places comes from lots.
+
+part assignment_proofs
+
+pub type Count = Int where it >= 0
+
+// Some identical units, and the requirements that they suit.
+pub data Lot { quantity: Count, suits: List<Int> }
+
+pub fn Lot.fits(self, requirement: Int) -> Bool { @suits.has(requirement) }
+
+// Some of a lot's units, each of which fills one of a requirement's places.
+pub data Share { lot: Int, requirement: Int, units: Count }
+
+pub spec fn units_from(shares: [Share], lot: Int) -> Int {
+  shares.sum(share => if share.lot == lot { share.units } else { 0 })
+}
+
+pub spec fn units_for(shares: [Share], requirement: Int) -> Int {
+  shares.sum(share => if share.requirement == requirement { share.units } else { 0 })
+}
+
+pub spec fn total_units(shares: [Share]) -> Int { shares.sum(share => share.units) }
+
+// Units only go where they fit, no unit is used twice, and no place is filled twice.
+pub spec fn is_valid(lots: [Lot], needs: [Count], shares: [Share]) -> Bool {
+  (every share in shares {
+    0 <= share.lot < lots.size
+      and 0 <= share.requirement < needs.size
+      and lots[share.lot].fits(share.requirement)
+  })
+    and (every lot in 0..lots.size { units_from(shares, lot) <= lots[lot].quantity })
+    and (every requirement in 0..needs.size {
+      units_for(shares, requirement) <= needs[requirement]
+    })
+}
+
+// No valid assignment fills more places than this one.
+pub spec fn is_best(lots: [Lot], needs: [Count], shares: [Share]) -> Bool {
+  is_valid(lots, needs, shares) and every other: List<Share> {
+    if is_valid(lots, needs, other) { total_units(other) <= total_units(shares) }
+  }
+}
+
+// Returns how many of each requirement's places stay unfilled, or none if the shares aren't valid.
+pub fn unfilled_places(lots: [Lot], needs: [Count], shares: [Share]) -> List<Count>? {
+  claim (result is not none) == is_valid(lots, needs, shares)
+  claim if result is some(left) {
+    left.size == needs.size
+      and every r in 0..needs.size { left[r] == needs[r] - units_for(shares, r) }
+  }
+
+  var spare: List<Count> = lots.map(lot => lot.quantity), unfilled = copy needs
+  for at, share in shares {
+    invariant spare.size == lots.size and unfilled.size == needs.size
+    invariant is_valid(lots, needs, shares[..at])
+    invariant every l in 0..lots.size { spare[l] == lots[l].quantity - units_from(shares[..at], l) }
+    invariant every r in 0..needs.size { unfilled[r] == needs[r] - units_for(shares[..at], r) }
+
+    if not (0 <= share.lot < lots.size and 0 <= share.requirement < needs.size) { return none }
+    if not lots[share.lot].fits(share.requirement) { return none }
+    if share.units > spare[share.lot] or share.units > unfilled[share.requirement] { return none }
+    spare[share.lot] -= share.units
+    unfilled[share.requirement] -= share.units
+  }
+
+  unfilled
+}
+
+fn Lot.fits_any(self, is_marked: [Bool]) -> Bool {
+  claim result == any r in 0..is_marked.size { is_marked[r] and @fits(r) }
+
+  @suits.any(requirement => is_marked.get(requirement) == true)
+}
+
+// Returns a number of places that no assignment can exceed. Whichever requirements are marked as
+// scarce, they can at most use up the lots that fit them, and the others can at most be full. The
+// right marks make the limit exact (Kőnig's theorem), and so show that an assignment is a best one.
+pub fn fill_limit(lots: [Lot], needs: [Count], is_scarce: [Bool]) -> i128 {
+  require is_scarce.size == needs.size
+  claim every shares: List<Share> {
+    if is_valid(lots, needs, shares) { total_units(shares) <= result }
+  }
+
+  var limit: i128 = 0
+  for at, lot in lots {
+    invariant limit == scarce_supply(lots, is_scarce, at)
+
+    if lot.fits_any(is_scarce) { limit += lot.quantity }
+  }
+
+  for at, need in needs {
+    invariant limit == scarce_supply(lots, is_scarce, lots.size) + other_needs(needs, is_scarce, at)
+
+    if not is_scarce[at] { limit += need }
+  }
+
+  prove every shares: List<Share> {
+    if is_valid(lots, needs, shares) { total_units(shares) <= limit }
+  } by {
+    within_limit(lots, needs, is_scarce, shares)
+  }
+
+  limit
+}

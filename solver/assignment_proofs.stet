@@ -1,0 +1,92 @@
+part of assignment
+
+// The units, in the lots before `end`, that a scarce requirement could use.
+spec fn scarce_supply(lots: [Lot], is_scarce: [Bool], end: Int) -> Int {
+  if not 0 < end <= lots.size { return 0 }
+  lot = lots[end - 1]
+  scarce_supply(lots, is_scarce, end - 1) + if lot.fits_any(is_scarce) { lot.quantity } else { 0 }
+}
+
+// The places of the requirements before `end` that aren't scarce.
+spec fn other_needs(needs: [Count], is_scarce: [Bool], end: Int) -> Int {
+  if not 0 < end <= needs.size { return 0 }
+  other_needs(needs, is_scarce, end - 1)
+    + if is_scarce.get(end - 1) == true { 0 } else { needs[end - 1] }
+}
+
+spec fn scarce_units(share: Share, is_scarce: [Bool], lot_end: Int) -> Int {
+  if share.lot < lot_end and is_scarce.get(share.requirement) == true { share.units } else { 0 }
+}
+
+spec fn other_units(share: Share, is_scarce: [Bool], requirement_end: Int) -> Int {
+  if share.requirement < requirement_end and is_scarce.get(share.requirement) != true {
+    share.units
+  } else {
+    0
+  }
+}
+
+// Each unit goes either to a scarce requirement or to another, and each kind has its own limit.
+proof fn within_limit(lots: [Lot], needs: [Count], is_scarce: [Bool], shares: [Share]) {
+  require is_scarce.size == needs.size, is_valid(lots, needs, shares)
+  claim total_units(shares)
+    <= scarce_supply(lots, is_scarce, lots.size) + other_needs(needs, is_scarce, needs.size)
+
+  scarce_within_supply(lots, needs, is_scarce, shares, lots.size)
+  others_within_needs(lots, needs, is_scarce, shares, needs.size)
+  prove total_units(shares)
+    == shares.sum(share => scarce_units(share, is_scarce, lots.size))
+      + shares.sum(share => other_units(share, is_scarce, needs.size))
+}
+
+proof fn scarce_within_supply(
+  lots: [Lot],
+  needs: [Count],
+  is_scarce: [Bool],
+  shares: [Share],
+  end: Int,
+) {
+  require is_valid(lots, needs, shares), 0 <= end <= lots.size
+  decreases end
+  claim shares.sum(share => scarce_units(share, is_scarce, end))
+    <= scarce_supply(lots, is_scarce, end)
+
+  if end == 0 { return }
+  scarce_within_supply(lots, needs, is_scarce, shares, end - 1)
+  if lots[end - 1].fits_any(is_scarce) {
+    prove shares.sum(share => scarce_units(share, is_scarce, end))
+      <= shares.sum(share => scarce_units(share, is_scarce, end - 1)) + units_from(shares, end - 1)
+  } else {
+    sum_same(
+      shares,
+      share => scarce_units(share, is_scarce, end),
+      share => scarce_units(share, is_scarce, end - 1),
+    )
+  }
+}
+
+proof fn others_within_needs(
+  lots: [Lot],
+  needs: [Count],
+  is_scarce: [Bool],
+  shares: [Share],
+  end: Int,
+) {
+  require is_valid(lots, needs, shares), 0 <= end <= needs.size
+  decreases end
+  claim shares.sum(share => other_units(share, is_scarce, end))
+    <= other_needs(needs, is_scarce, end)
+
+  if end == 0 { return }
+  others_within_needs(lots, needs, is_scarce, shares, end - 1)
+  if is_scarce.get(end - 1) == true {
+    sum_same(
+      shares,
+      share => other_units(share, is_scarce, end),
+      share => other_units(share, is_scarce, end - 1),
+    )
+  } else {
+    prove shares.sum(share => other_units(share, is_scarce, end))
+      <= shares.sum(share => other_units(share, is_scarce, end - 1)) + units_for(shares, end - 1)
+  }
+}
