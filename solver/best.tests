@@ -1,0 +1,39 @@
+import random
+
+fn single(suits: [Int]) -> Lot { Lot { quantity: 1, suits } }
+
+test "a lot that suits two requirements goes where it's needed" {
+  found = best_assignment([single([0, 1]), single([0])], [1, 1])
+  expect found.shortfall == 0
+  expect found.shares
+    == [Share { lot: 0, requirement: 1, units: 1 }, Share { lot: 1, requirement: 0, units: 1 }]
+}
+
+test "the last requirement can make all the others move" {
+  lots = List.filled_by(500, at => single([at, at + 1])) + [single([0])]
+  expect best_assignment(lots, List<Count>.filled(501, 1)).shortfall == 0
+}
+
+test "of two requirements that compete, the later one goes short" {
+  expect best_assignment([Lot { quantity: 3, suits: [1, 0] }], [2, 2]).unfilled == [0, 1]
+}
+
+test "huge quantities are moved in one step" {
+  many = Int.max_value() / 2
+  lots = [Lot { quantity: many, suits: [0, 1] }, Lot { quantity: Int.max_value(), suits: [0] }]
+  expect best_assignment(lots, [many, many + 1]).unfilled == [0, 1]
+}
+
+// These are too large for a model, but `best_assignment` panics unless its answer is a best one.
+test "tight problems are solved, and the same places stay unfilled in any order" (seed: u64) {
+  var rng = random.new(seed)
+  needs = List<Count>.filled_by(1 + rng.below(30), _ => rng.below(9))
+  var lots = List.filled_by(rng.below(3 * needs.size), _ => Lot {
+    quantity: rng.below(6),
+    suits: Set.of(List.filled_by(rng.below(4), _ => rng.below(needs.size))).keys(),
+  })
+
+  unfilled = best_assignment(lots, needs).unfilled
+  rng.shuffle(edit lots)
+  expect best_assignment(lots, needs).unfilled == unfilled
+}

@@ -1,0 +1,175 @@
+// Looks for an assignment that fills as many places as possible.
+//
+// A requirement first takes the spare units that fit it. If it still has unfilled places, it looks
+// for a chain of requirements in which each can take units from the next, and the last can make up
+// its loss from spare ones. This is a maximum flow by shortest augmenting paths, except that a path
+// runs from requirement to requirement, so one path moves the units of any number of lots.
+
+import ./assignment { Count, Lot, Share }
+
+// An assignment, and the marks with which `fill_limit` should show that it's a best one.
+pub data Proposal { shares: List<Share>, is_scarce: List<Bool> }
+
+// The units that a requirement has taken from a lot.
+type Holding { requirement: Int, units: Count }
+
+type Stock { spare: Count, holdings: List<Holding> = [] }
+
+type Demand {
+  unfilled: Count,
+  // The lots that fit, in the order in which they're taken.
+  candidates: List<Int> = [],
+  // How many of the first candidates have nothing spare. A unit never becomes spare again.
+  used_up: Size = 0,
+  // No chain from here leads to a spare unit, so later searches needn't look.
+  is_scarce: Bool = false,
+}
+
+type Search { stocks: List<Stock>, demands: List<Demand> }
+
+// Requirements are filled in order, and one that gives up a unit always gets another. So which
+// places stay unfilled depends on the order of the requirements, and not on that of the lots.
+pub fn propose(lots: [Lot], needs: [Count]) -> Proposal {
+  var search = Search {
+    stocks: lots.map(lot => Stock { spare: lot.quantity }),
+    demands: needs.map(need => Demand { unfilled: need }),
+  }
+
+  for at, lot in lots {
+    for requirement in lot.suits { search.demands[requirement].candidates.push(at) }
+  }
+
+  for requirement in 0..needs.size { search.fill(requirement) }
+
+  Proposal { shares: search.shares(), is_scarce: search.demands.map(demand => demand.is_scarce) }
+}
+
+fn Search.fill(edit self, requirement: Int) {
+  while @demands[requirement].unfilled > 0 {
+    chain = @find_chain(requirement) else return
+    var units = @demands[requirement].unfilled
+    for at in 1..chain.size { units = @movable(chain[at], chain[at - 1], units) }
+    units = @take_spare(chain[chain.size - 1], units)
+    for at in reverse 1..chain.size { @move(chain[at], chain[at - 1], units) }
+    @demands[requirement].unfilled -= units
+  }
+}
+
+// Returns a shortest chain from `start` to a requirement that a spare unit fits. If there's none,
+// it marks all the requirements that it reached as scarce.
+fn Search.find_chain(edit self, start: Int) -> List<Int>? {
+  if @next_spare(start) is not none { return [start] }
+
+  // For each requirement that has been reached, the one that would take units from it.
+  var takers = Map<Int, Int?>(), queue = Deque<Int>()
+  takers[start] = none
+  queue.push_back(start)
+  while queue.pop_front() is some(taker) {
+    for at in 0..@demands[taker].candidates.size {
+      lot = @demands[taker].candidates[at]
+      for holding in 0..@stocks[lot].holdings.size {
+        giver = @stocks[lot].holdings[holding].requirement
+        if giver == taker or @demands[giver].is_scarce or takers.has(giver) { continue }
+        takers[giver] = taker
+        if @next_spare(giver) is not none { return chain_to(giver, takers) }
+        queue.push_back(giver)
+      }
+    }
+  }
+
+  for requirement, _ in takers { @demands[requirement].is_scarce = true }
+  none
+}
+
+fn chain_to(last: Int, takers: Map<Int, Int?>) -> List<Int> {
+  var chain: List<Int> = [last]
+  while takers[chain[chain.size - 1]] is some(taker) { chain.push(taker) }
+  chain.reverse()
+  chain
+}
+
+// Returns the first lot that fits the requirement and has a spare unit.
+fn Search.next_spare(edit self, requirement: Int) -> Int? {
+  edit demand = @demands[requirement]
+  while demand.candidates.get(demand.used_up) is some(lot) {
+    if @stocks[lot].spare > 0 { return lot }
+    demand.used_up += 1
+  }
+
+  none
+}
+
+// Gives a requirement up to `wanted` spare units, and returns how many it got.
+fn Search.take_spare(edit self, requirement: Int, wanted: Count) -> Count {
+  var left = wanted
+  while left > 0 and @next_spare(requirement) is some(lot) {
+    edit stock = @stocks[lot]
+    units = min(left, stock.spare)
+    stock.spare -= units
+    stock.hold(requirement, units)
+    left -= units
+  }
+
+  wanted - left
+}
+
+// Returns how many of the giver's units fit the taker, counting no further than `wanted`.
+fn Search.movable(self, giver: Int, taker: Int, wanted: Count) -> Count {
+  var left = wanted
+  for lot in @demands[taker].candidates {
+    left -= min(left, @stocks[lot].held_by(giver))
+    if left == 0 { break }
+  }
+
+  wanted - left
+}
+
+// Moves units from the giver to the taker. There have to be that many that are `movable`.
+fn Search.move(edit self, giver: Int, taker: Int, count: Count) {
+  var left = count
+  for lot in @demands[taker].candidates {
+    edit stock = @stocks[lot]
+    units = stock.release(giver, left)
+    if units > 0 { stock.hold(taker, units) }
+    left -= units
+    if left == 0 { break }
+  }
+}
+
+fn Search.shares(self) -> List<Share> {
+  var shares = List<Share>()
+  for lot, stock in @stocks {
+    for holding in stock.holdings {
+      shares.push(Share { lot, requirement: holding.requirement, units: holding.units })
+    }
+  }
+
+  shares
+}
+
+fn Stock.find(self, requirement: Int) -> Int? {
+  @holdings.find_where(holding => holding.requirement == requirement)
+}
+
+fn Stock.held_by(self, requirement: Int) -> Count {
+  if @find(requirement) is some(at) { @holdings[at].units } else { 0 }
+}
+
+fn Stock.hold(edit self, requirement: Int, units: Count) {
+  if @find(requirement) is some(at) {
+    @holdings[at].units += units
+  } else {
+    @holdings.push(Holding { requirement, units })
+  }
+}
+
+// Takes up to `wanted` units away from a requirement, and returns how many.
+fn Stock.release(edit self, requirement: Int, wanted: Count) -> Count {
+  at = @find(requirement) else return 0
+  units = min(wanted, @holdings[at].units)
+  @holdings[at].units -= units
+
+  // An empty holding would lead `find_chain` to a giver that has nothing to give.
+  if @holdings[at].units == 0 { _ = @holdings.remove(at) }
+  units
+}
