@@ -1,0 +1,61 @@
+data Person { crew: Text, skills: List<Text> }
+
+fn person(crew: Str, skills: Str) -> Person {
+  Person { crew, skills: skills.words().map(word => "{word}") }
+}
+
+fn has_skill(member: Person, skill: Str) -> Bool { member.skills.any(own => own == skill) }
+
+fn skilled(skill: Str, count: Int = 1) -> Requirement<Person> {
+  Requirement { name: skill, test: has_skill(_, skill), count }
+}
+
+fn check_crews(people: [Person], checklist: Checklist<Person>) -> Report<Text> {
+  check_groups(people, member => member.crew, checklist)
+}
+
+fn weld_and_drive() -> Checklist<Person> {
+  Checklist { requirements: [skilled("weld"), skilled("drive")] }
+}
+
+test "the only driver drives, even if they come first and can weld" {
+  report = check_crews(
+    [person("a", "weld drive"), person("b", "cook"), person("a", "weld")],
+    weld_and_drive(),
+  )
+  expect report.qualifying.map(group => group.key) == ["a"]
+  expect report.qualifying[0].placements == [
+    Placement { item: 0, requirement: 1, count: 1 },
+    Placement { item: 2, requirement: 0, count: 1 },
+  ]
+}
+
+test "one person can't fill two places" {
+  report = check_crews([person("a", "weld drive")], weld_and_drive())
+  expect report.qualifying.is_empty() and report.near_misses[0].shortfall == 1
+  expect report.near_misses[0].lacks == [Lack { requirement: 1, name: "drive", count: 1 }]
+}
+
+test "near misses are ranked by their shortfalls, and ties keep their order" {
+  people = [
+    person("d", "cook"),
+    person("c", "weld"),
+    person("b", "weld"),
+    person("a", "drive"),
+    person("b", "weld"),
+  ]
+  report = check_crews(people, Checklist { requirements: [skilled("weld", 2), skilled("drive")] })
+  expect report.near_misses.map(miss => "{miss.key}{miss.shortfall}") == ["b1", "c2", "a2", "d3"]
+}
+
+test "no items make no groups" {
+  expect check_crews([], weld_and_drive()) == Report { qualifying: [], near_misses: [] }
+}
+
+test "counts that make no sense are refused, even with no items" {
+  expect check_crews([], Checklist { requirements: [skilled("weld", -1)] }) fails :negative_count(
+    "weld"
+  )
+  huge = Checklist { requirements: [skilled("weld", Int.max_value()), skilled("drive")] }
+  expect check_crews([], huge) fails :too_many_places
+}
