@@ -3,7 +3,7 @@
 pub module
 
 import ./solver/assignment { Count, Lot }
-import ./solver/best { Assignment, best_assignment }
+import ./solver/best { Assignment, best_assignment, most_sets }
 
 // Asks for `count` items that pass `test`. Each of those is one place to fill.
 //
@@ -21,8 +21,14 @@ pub data Placement { item: Int, requirement: Int, count: Int }
 // Says that `count` of a requirement's places stay unfilled.
 pub data Lack { requirement: Int, name: Text, count: Int }
 
-// A group that has everything. Its placements make up one complete set.
-pub data Qualified<K> { key: K, placements: List<Placement> }
+// A group that has everything.
+pub data Qualified<K> {
+  key: K,
+  // How many complete sets it could supply at once. This is none if a set has no places to fill.
+  sets: Int?,
+  // One complete set.
+  placements: List<Placement>,
+}
 
 // A group that doesn't qualify.
 pub data NearMiss<K> {
@@ -73,7 +79,7 @@ pub fn check_groups<Item, K: Key + Copy + Owned>(
     })
 
     if best.shortfall == 0 {
-      report.qualifying.push(Qualified { key: group_key, placements })
+      report.qualifying.push(Qualified { key: group_key, sets: most_sets(lots, needs), placements })
     } else {
       report.near_misses.push(NearMiss {
         key: group_key,

@@ -59,3 +59,15 @@ test "counts that make no sense are refused, even with no items" {
   huge = Checklist { requirements: [skilled("weld", Int.max_value()), skilled("drive")] }
   expect check_crews([], huge) fails :too_many_places
 }
+
+test "sets are counted with everyone put where they're most useful" {
+  people = ["weld drive", "weld drive", "weld", "weld", "weld"].map(skills => person("a", skills))
+  expect check_crews(people, weld_and_drive()).qualifying[0].sets == 2
+  expect check_crews(people[..3], weld_and_drive()).qualifying[0].sets == 1
+}
+
+test "every group meets a checklist that has no places, with no limit on its sets" {
+  requirements = each(List<Requirement<Person>>(), [skilled("weld", 0)])
+  report = check_crews([person("a", "cook")], Checklist { requirements })
+  expect report.qualifying == [Qualified { key: "a", sets: none, placements: [] }]
+}

@@ -25,17 +25,29 @@ pub spec fn units_for(shares: [Share], requirement: Int) -> Int {
 
 pub spec fn total_units(shares: [Share]) -> Int { shares.sum(share => share.units) }
 
-// Units only go where they fit, no unit is used twice, and no place is filled twice.
-pub spec fn is_valid(lots: [Lot], needs: [Count], shares: [Share]) -> Bool {
+// Units only go where they fit, and no unit is used twice.
+pub spec fn is_in_stock(lots: [Lot], requirement_count: Int, shares: [Share]) -> Bool {
   (every share in shares {
     0 <= share.lot < lots.size
-      and 0 <= share.requirement < needs.size
+      and 0 <= share.requirement < requirement_count
       and lots[share.lot].fits(share.requirement)
-  })
-    and (every lot in 0..lots.size { units_from(shares, lot) <= lots[lot].quantity })
-    and (every requirement in 0..needs.size {
-      units_for(shares, requirement) <= needs[requirement]
-    })
+  }) and every lot in 0..lots.size { units_from(shares, lot) <= lots[lot].quantity }
+}
+
+// The shares are in stock, and no place is filled twice.
+pub spec fn is_valid(lots: [Lot], needs: [Count], shares: [Share]) -> Bool {
+  is_in_stock(lots, needs.size, shares)
+    and every r in 0..needs.size { units_for(shares, r) <= needs[r] }
+}
+
+// The shares are in stock, and are enough to meet each need this many times.
+pub spec fn makes_sets(lots: [Lot], needs: [Count], shares: [Share], sets: Int) -> Bool {
+  is_in_stock(lots, needs.size, shares)
+    and every r in 0..needs.size { units_for(shares, r) >= sets * needs[r] }
+}
+
+pub spec fn is_set_limit(lots: [Lot], needs: [Count], limit: Int) -> Bool {
+  every shares: List<Share> { not makes_sets(lots, needs, shares, limit + 1) }
 }
 
 // No valid assignment fills more places than this one.
@@ -76,6 +88,20 @@ fn Lot.fits_any(self, is_marked: [Bool]) -> Bool {
   @suits.any(requirement => is_marked.get(requirement) == true)
 }
 
+// Returns the number of units that fit a scarce requirement.
+fn supply_for(lots: [Lot], is_scarce: [Bool]) -> i128 {
+  claim result == scarce_supply(lots, is_scarce, lots.size) and result >= 0
+
+  var supply: i128 = 0
+  for at, lot in lots {
+    invariant supply == scarce_supply(lots, is_scarce, at) and supply >= 0
+
+    if lot.fits_any(is_scarce) { supply += lot.quantity }
+  }
+
+  supply
+}
+
 // Returns a number of places that no assignment can exceed. Whichever requirements are marked as
 // scarce, they can at most use up the lots that fit them, and the others can at most be full. The
 // right marks make the limit exact (Kőnig's theorem), and so show that an assignment is a best one.
@@ -85,13 +111,7 @@ pub fn fill_limit(lots: [Lot], needs: [Count], is_scarce: [Bool]) -> i128 {
     if is_valid(lots, needs, shares) { total_units(shares) <= result }
   }
 
-  var limit: i128 = 0
-  for at, lot in lots {
-    invariant limit == scarce_supply(lots, is_scarce, at)
-
-    if lot.fits_any(is_scarce) { limit += lot.quantity }
-  }
-
+  var limit = supply_for(lots, is_scarce)
   for at, need in needs {
     invariant limit == scarce_supply(lots, is_scarce, lots.size) + other_needs(needs, is_scarce, at)
 
@@ -102,6 +122,33 @@ pub fn fill_limit(lots: [Lot], needs: [Count], is_scarce: [Bool]) -> i128 {
     if is_valid(lots, needs, shares) { total_units(shares) <= limit }
   } by {
     within_limit(lots, needs, is_scarce, shares)
+  }
+
+  limit
+}
+
+// Returns a number of complete sets that the lots can't exceed, whichever requirements are marked
+// as scarce. It's none if those have no places. The lots' quantities have to add up to an Int.
+pub fn set_limit(lots: [Lot], needs: [Count], is_scarce: [Bool]) -> Count? {
+  require is_scarce.size == needs.size
+  claim (result is none) == every r in 0..needs.size { not is_scarce[r] or needs[r] == 0 }
+  claim if result is some(limit) { is_set_limit(lots, needs, limit) }
+
+  var places = 0
+  for at, need in needs {
+    invariant places == scarce_needs(needs, is_scarce, at) and places >= 0
+    invariant (places == 0) == every r in 0..at { not is_scarce[r] or needs[r] == 0 }
+
+    if is_scarce[at] { places += need }
+  }
+
+  if places == 0 { return none }
+  limit = Int(supply_for(lots, is_scarce) / places)
+  prove (limit + 1) * places > scarce_supply(lots, is_scarce, lots.size)
+  prove every shares: List<Share> {
+    if makes_sets(lots, needs, shares, limit + 1) { false }
+  } by {
+    sets_within_supply(lots, needs, is_scarce, shares, limit + 1)
   }
 
   limit

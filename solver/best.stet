@@ -2,12 +2,19 @@
 // here before anything relies on it, so the search can change without touching a proof.
 
 import ./assignment {
-  Count, Lot, Share, fill_limit, is_best, total_units, unfilled_places, units_for,
+  Count, Lot, Share, fill_limit, is_best, is_set_limit, makes_sets, set_limit, total_units,
+  unfilled_places, units_for,
 }
 import ./search
 
-// `unfilled` has a count for each requirement, and `shortfall` is their sum.
-pub data Assignment { shares: List<Share>, unfilled: List<Count>, shortfall: Count }
+pub data Assignment {
+  shares: List<Share>,
+  // How many of each requirement's places stay unfilled, and their sum.
+  unfilled: List<Count>,
+  shortfall: Count,
+  // Marks the requirements that have too few units between them.
+  is_scarce: List<Bool>,
+}
 
 // The needs have to add up to an Int.
 pub fn best_assignment(lots: [Lot], needs: [Count]) -> Assignment {
@@ -22,5 +29,39 @@ pub fn best_assignment(lots: [Lot], needs: [Count]) -> Assignment {
   filled = shares.sum(share => share.units)
   if filled < fill_limit(lots, needs, is_scarce) { panic("the search stopped too soon") }
 
-  Assignment { shortfall: unfilled.sum(), shares, unfilled }
+  Assignment { shortfall: unfilled.sum(), shares, unfilled, is_scarce }
+}
+
+// Returns how many complete sets the lots can supply at once, or none if a set has no places. The
+// lots' quantities have to add up to an Int.
+//
+// It tries the most that the units could possibly make. If that fails, the requirements that ran
+// short give a lower limit to try next (Dinkelbach's method), so a few tries are enough.
+pub fn most_sets(lots: [Lot], needs: [Count]) -> Count? {
+  claim (result is none) == every need in needs { need == 0 }
+  claim if result is some(sets) {
+    any shares: List<Share> { makes_sets(lots, needs, shares, sets) }
+  }
+
+  claim if result is some(sets) { is_set_limit(lots, needs, sets) }
+
+  var sets = try set_limit(lots, needs, List.filled(needs.size, true))
+  loop {
+    invariant is_set_limit(lots, needs, sets)
+    decreases sets
+
+    best = best_assignment(lots, List<Count>.filled_by(needs.size, at => needs[at] * sets))
+    if best.shortfall == 0 {
+      prove every r in 0..needs.size { best.unfilled[r] == 0 }
+      prove makes_sets(lots, needs, best.shares, sets)
+      return sets
+    }
+
+    fewer = set_limit(lots, needs, best.is_scarce) else panic("a scarce requirement has places")
+    if fewer >= sets {
+      panic("the scarce requirements have too few units for this many sets")
+    }
+
+    sets = fewer
+  }
 }

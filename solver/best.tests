@@ -37,3 +37,15 @@ test "tight problems are solved, and the same places stay unfilled in any order"
   rng.shuffle(edit lots)
   expect best_assignment(lots, needs).unfilled == unfilled
 }
+
+test "sets are limited by requirements that compete, though each alone has plenty" {
+  lots = [Lot { quantity: 10, suits: [0, 1] }, Lot { quantity: 1000, suits: [2] }]
+  expect most_sets(lots, [1, 2, 1]) == 3
+}
+
+test "sets are counted up to the largest Int" {
+  lots = [Lot { quantity: Int.max_value(), suits: [0, 1] }]
+  expect most_sets(lots, [1, 0]) == Int.max_value()
+  expect most_sets(lots, [1, 1]) == Int.max_value() / 2
+  expect most_sets(lots, [1, 1, 1]) == 0
+}
