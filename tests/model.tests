@@ -1,0 +1,131 @@
+// Compares the package with a model that tries every way to use each item.
+
+import fullset { Checklist, Placement, Report, Requirement, check_groups }
+import random
+
+// An item passes the test for each of its tags.
+data Item { group: Int, tags: List<Int> }
+
+data Case { items: List<Item>, checklist: Checklist<Item> }
+
+const tag_count = 5
+
+fn has_tag(item: Item, tag: Int) -> Bool { item.tags.has(tag) }
+
+fn random_case(edit rng: random.Rng) -> Case {
+  items = List.filled_by(rng.below(13), _ => Item {
+    group: rng.below(3),
+    tags: List.filled_by(rng.below(4), _ => rng.below(tag_count)),
+  })
+
+  requirements = List.filled_by(rng.below(5), at => Requirement<Item> {
+    name: "need {at}",
+    test: has_tag(_, rng.below(tag_count)),
+    count: rng.below(3),
+  })
+
+  Case { items, checklist: Checklist { requirements } }
+}
+
+fn Case.report(self) -> Report<Int> { check_groups(@items, item => item.group, @checklist) }
+
+// Returns every tally, of how many items each requirement gets, that the group can reach.
+fn Case.tallies(self, group: Int) -> List<List<Int>> {
+  requirements = @checklist.requirements
+  var tallies = Set<List<Int>>()
+  tallies.add(List.filled(requirements.size, 0))
+  for item in @items.filter(item => item.group == group) {
+    for tally in tallies.keys() {
+      for at, requirement in requirements {
+        if requirement.test(item) { tallies.add(plus_one(tally, at)) }
+      }
+    }
+  }
+
+  tallies.keys()
+}
+
+fn plus_one(tally: [Int], at: Int) -> List<Int> {
+  List.filled_by(tally.size, i => tally[i] + Int(i == at))
+}
+
+fn Case.shortfall(self, tallies: [List<Int>], sets: Int) -> Int {
+  shortfalls = tallies.map(tally => {
+    var missing = 0
+    for at, requirement in @checklist.requirements {
+      missing += max(sets * requirement.count - tally[at], 0)
+    }
+
+    missing
+  })
+
+  shortfalls.min() else panic("the empty tally is always there")
+}
+
+// Expects the placements to keep the rules, and to fill exactly the places that aren't lacking.
+fn Case.expect_placed(self, group: Int, placements: [Placement], lacks: [fullset.Lack]) {
+  for placement in placements {
+    item = @items[placement.item]
+    expect item.group == group and placement.count > 0
+    expect @checklist.requirements[placement.requirement].test(item)
+    expect placements.filter(other => other.item == placement.item).sum(other => other.count) <= 1
+  }
+
+  for at, requirement in @checklist.requirements {
+    filled =
+      placements.filter(placement => placement.requirement == at).sum(placement => placement.count)
+    lacking = lacks.filter(lack => lack.requirement == at and lack.name == requirement.name)
+    expect filled + lacking.sum(lack => lack.count) == requirement.count
+  }
+}
+
+fn Case.expect_model(self) {
+  report = @report()
+  var qualifying = List<Int>(), near_misses = List<(Int, Int)>()
+  for group in Set.of(@items.map(item => item.group)) {
+    shortfall = @shortfall(@tallies(group), 1)
+    if shortfall == 0 { qualifying.push(group) } else { near_misses.push((shortfall, group)) }
+  }
+
+  expect report.qualifying.map(group => group.key) == qualifying
+  expect report.near_misses.map(miss => (miss.shortfall, miss.key))
+    == near_misses.sorted_by(miss => miss.0)
+
+  for group in report.qualifying {
+    @expect_placed(group.key, group.placements, [])
+    expect (group.sets is none)
+      == @checklist.requirements.all(requirement => requirement.count == 0)
+    sets = group.sets else continue
+    tallies = @tallies(group.key)
+    expect @shortfall(tallies, sets) == 0 and @shortfall(tallies, sets + 1) > 0
+  }
+
+  for miss in report.near_misses {
+    @expect_placed(miss.key, miss.placements, miss.lacks)
+    expect miss.lacks.all(lack => lack.count > 0)
+    expect miss.lacks.sum(lack => lack.count) == miss.shortfall
+  }
+}
+
+// What a report says of each group, apart from which items were chosen.
+fn verdicts(report: Report<Int>) -> List<Text> {
+  lines = report.qualifying.map(group => "{group.key} has {group.sets else -1}")
+    + report.near_misses.map(miss => "{miss.key} lacks {miss.lacks}")
+
+  lines.sorted()
+}
+
+test "reports agree with trying every assignment" (seed: u64) {
+  var rng = random.new(seed)
+  for _ in 0..10 { random_case(edit rng).expect_model() }
+}
+
+test "the order of the items changes no verdict, count of sets or lack" (seed: u64) {
+  var rng = random.new(seed)
+  for _ in 0..10 {
+    var case = random_case(edit rng)
+    before = verdicts(case.report())
+    rng.shuffle(edit case.items)
+    expect verdicts(case.report()) == before
+  }
+}
