@@ -12,7 +12,14 @@ import ./solver/best { Assignment, best_assignment, most_sets }
 pub data Requirement<Item> { name: Text, test: fn(Item) -> Bool, count: Int = 1 }
 
 // What a group has to have.
-pub data Checklist<Item> { requirements: List<Requirement<Item>> }
+pub data Checklist<Item> {
+  requirements: List<Requirement<Item>>,
+  // For an item that stands for several identical ones, as a row of stock does. Each of its units
+  // counts as an item, so a quantity of 0 counts as none.
+  quantity: fn(Item) -> Int = just_one,
+}
+
+fn just_one<Item>(_item: Item) -> Int { 1 }
 
 // Says that an item fills some of a requirement's places. `item` is an index into the list that was
 // passed to `check_groups`, and `requirement` is one into the checklist's requirements.
@@ -46,14 +53,18 @@ pub data NearMiss<K> {
 pub data Report<K> { qualifying: List<Qualified<K>>, near_misses: List<NearMiss<K>> }
 
 pub type InputError =
-  | negative_count(Text)  // This holds the requirement's name.
+  | negative_count(Text)    // This holds the requirement's name.
+  | negative_quantity(Int)  // This holds the item's index.
   | too_many_places
+  | too_many_units
 
 InputError is Shown {
   fn text(self) -> Text {
     match self {
       :negative_count(name) => "the requirement \"{name}\" has a negative count"
+      :negative_quantity(item) => "item {item} has a negative quantity"
       :too_many_places => "the requirements' counts add up to more than an Int can hold"
+      :too_many_units => "a group's quantities add up to more than an Int can hold"
     }
   }
 }
@@ -70,7 +81,7 @@ pub fn check_groups<Item, K: Key + Copy + Owned>(
 
   var report = Report<K> { qualifying: [], near_misses: [] }
   for group_key, members in groups {
-    lots = members.map(at => checklist.lot(items[at]))
+    lots = checklist.lots(items, members)
     best = best_assignment(lots, needs)
     placements = best.shares.map(share => Placement {
       item: members[share.lot],
@@ -106,8 +117,19 @@ fn Checklist.needs(self) -> List<Count> fails InputError {
   needs
 }
 
-fn Checklist.lot(self, item: Item) -> Lot {
-  var lot = Lot { quantity: 1, suits: [] }
+fn Checklist.lots(self, items: [Item], members: [Int]) -> List<Lot> fails InputError {
+  var lots = List<Lot>(), total = 0
+  for at in members {
+    quantity = Count.of(@quantity(items[at])) else fail :negative_quantity(at)
+    total = total.checked_add(quantity) else fail :too_many_units
+    lots.push(@lot(items[at], quantity))
+  }
+
+  lots
+}
+
+fn Checklist.lot(self, item: Item, quantity: Count) -> Lot {
+  var lot = Lot { quantity, suits: [] }
   for at, requirement in @requirements {
     if requirement.test(item) { lot.suits.push(at) }
   }

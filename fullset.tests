@@ -71,3 +71,43 @@ test "every group meets a checklist that has no places, with no limit on its set
   report = check_crews([person("a", "cook")], Checklist { requirements })
   expect report.qualifying == [Qualified { key: "a", sets: none, placements: [] }]
 }
+
+data Row { supplier: Text, part: Text, stock: Int }
+
+fn row(supplier: Str, part: Str, stock: Int) -> Row { Row { supplier, part, stock } }
+fn is_part(listed: Row, name: Str) -> Bool { listed.part == name }
+fn stock_of(listed: Row) -> Int { listed.stock }
+
+fn parts(name: Str, count: Int) -> Requirement<Row> {
+  Requirement { name, test: is_part(_, name), count }
+}
+
+fn shelf_kit() -> Checklist<Row> {
+  Checklist { requirements: [parts("bolt", 4), parts("board", 1)], quantity: stock_of }
+}
+
+fn check_suppliers(rows: [Row], checklist: Checklist<Row>) -> Report<Text> {
+  check_groups(rows, listed => listed.supplier, checklist)
+}
+
+test "rows of stock add up, however large they are" {
+  rows = [row("a", "bolt", 3), row("a", "board", 1 << 50), row("a", "bolt", 4_000_000_000_001)]
+  group = check_suppliers(rows, shelf_kit()).qualifying[0]
+  expect group.sets == 1_000_000_000_001
+  expect group.placements.map(placement => (placement.item, placement.count))
+    == [(0, 3), (1, 1), (2, 1)]
+}
+
+test "a supplier with nothing in stock lacks everything" {
+  expect check_suppliers([row("a", "bolt", 0)], shelf_kit()).near_misses[0].shortfall == 5
+}
+
+test "quantities that make no sense are refused" {
+  expect check_suppliers(
+    [row("a", "bolt", 1), row("b", "nut", -1)],
+    shelf_kit(),
+  ) fails :negative_quantity(1)
+  most = row("a", "bolt", Int.max_value())
+  expect check_suppliers([most, row("a", "board", 1)], shelf_kit()) fails :too_many_units
+  expect check_suppliers([most, row("b", "board", 1)], shelf_kit()) succeeds
+}

@@ -4,18 +4,20 @@ import fullset { Checklist, Placement, Report, Requirement, check_groups }
 import random
 
 // An item passes the test for each of its tags.
-data Item { group: Int, tags: List<Int> }
+data Item { group: Int, tags: List<Int>, quantity: Int }
 
 data Case { items: List<Item>, checklist: Checklist<Item> }
 
 const tag_count = 5
 
 fn has_tag(item: Item, tag: Int) -> Bool { item.tags.has(tag) }
+fn quantity_of(item: Item) -> Int { item.quantity }
 
 fn random_case(edit rng: random.Rng) -> Case {
   items = List.filled_by(rng.below(13), _ => Item {
     group: rng.below(3),
     tags: List.filled_by(rng.below(4), _ => rng.below(tag_count)),
+    quantity: [0, 1, 1, 1, 2, 3][rng.below(6)],
   })
 
   requirements = List.filled_by(rng.below(5), at => Requirement<Item> {
@@ -24,17 +26,22 @@ fn random_case(edit rng: random.Rng) -> Case {
     count: rng.below(3),
   })
 
-  Case { items, checklist: Checklist { requirements } }
+  Case { items, checklist: Checklist { requirements, quantity: quantity_of } }
 }
 
 fn Case.report(self) -> Report<Int> { check_groups(@items, item => item.group, @checklist) }
+
+// Lists each of the group's items as many times as its quantity says.
+fn Case.units(self, group: Int) -> List<Item> {
+  @items.filter(item => item.group == group).flat_map(item => List.filled(item.quantity, item))
+}
 
 // Returns every tally, of how many items each requirement gets, that the group can reach.
 fn Case.tallies(self, group: Int) -> List<List<Int>> {
   requirements = @checklist.requirements
   var tallies = Set<List<Int>>()
   tallies.add(List.filled(requirements.size, 0))
-  for item in @items.filter(item => item.group == group) {
+  for item in @units(group) {
     for tally in tallies.keys() {
       for at, requirement in requirements {
         if requirement.test(item) { tallies.add(plus_one(tally, at)) }
@@ -68,7 +75,8 @@ fn Case.expect_placed(self, group: Int, placements: [Placement], lacks: [fullset
     item = @items[placement.item]
     expect item.group == group and placement.count > 0
     expect @checklist.requirements[placement.requirement].test(item)
-    expect placements.filter(other => other.item == placement.item).sum(other => other.count) <= 1
+    expect placements.filter(other => other.item == placement.item).sum(other => other.count)
+      <= item.quantity
   }
 
   for at, requirement in @checklist.requirements {
