@@ -2,7 +2,7 @@
 
 pub module
 
-import ./solver/assignment { Count, Lot }
+import ./solver/assignment { Count, Lot, Share }
 import ./solver/best { Assignment, best_assignment, most_sets }
 
 // Asks for `count` items that pass `test`. Each of those is one place to fill.
@@ -14,6 +14,8 @@ pub data Requirement<Item> { name: Text, test: fn(Item) -> Bool, count: Int = 1 
 // What a group has to have.
 pub data Checklist<Item> {
   requirements: List<Requirement<Item>>,
+  // An item that passes one of these tests keeps its group from qualifying, and fills no place.
+  forbidden: List<fn(Item) -> Bool> = [],
   // For an item that stands for several identical ones, as a row of stock does. Each of its units
   // counts as an item, so a quantity of 0 counts as none.
   quantity: fn(Item) -> Int = just_one,
@@ -37,7 +39,7 @@ pub data Qualified<K> {
   placements: List<Placement>,
 }
 
-// A group that doesn't qualify.
+// A group that doesn't qualify. It would if it got what it lacks, and lost what's forbidden.
 pub data NearMiss<K> {
   key: K,
   // The fewest places that must stay unfilled.
@@ -46,10 +48,13 @@ pub data NearMiss<K> {
   lacks: List<Lack>,
   // How the other places are filled.
   placements: List<Placement>,
+  // The indexes of its forbidden items.
+  forbidden: List<Int>,
 }
 
 // Each group is in one of the two lists. The qualifying ones are in the order in which their keys
-// first appear. The near misses have the smallest shortfall first, and ties are in that same order.
+// first appear. The near misses have the smallest shortfall first, then the fewest forbidden items,
+// and then are in that same order.
 pub data Report<K> { qualifying: List<Qualified<K>>, near_misses: List<NearMiss<K>> }
 
 pub type InputError =
@@ -81,28 +86,46 @@ pub fn check_groups<Item, K: Key + Copy + Owned>(
 
   var report = Report<K> { qualifying: [], near_misses: [] }
   for group_key, members in groups {
-    lots = checklist.lots(items, members)
-    best = best_assignment(lots, needs)
-    placements = best.shares.map(share => Placement {
-      item: members[share.lot],
-      requirement: share.requirement,
-      count: share.units,
-    })
-
-    if best.shortfall == 0 {
-      report.qualifying.push(Qualified { key: group_key, sets: most_sets(lots, needs), placements })
+    group = checklist.group(items, members)
+    best = best_assignment(group.lots, needs)
+    placements = best.shares.map(share => group.placement(share))
+    if best.shortfall == 0 and group.forbidden.is_empty() {
+      report.qualifying.push(Qualified {
+        key: group_key,
+        sets: most_sets(group.lots, needs),
+        placements,
+      })
     } else {
       report.near_misses.push(NearMiss {
         key: group_key,
         shortfall: best.shortfall,
         lacks: checklist.lacks(best),
         placements,
+        forbidden: group.forbidden,
       })
     }
   }
 
-  report.near_misses.sort_by(miss => miss.shortfall)
+  report.near_misses.sort_by(miss => (miss.shortfall, miss.forbidden.size))
   report
+}
+
+// A group as the solver sees it. `sources` has the index of the item that each lot came from.
+type Group {
+  lots: List<Lot> = [],
+  sources: List<Int> = [],
+  units: Count = 0,
+  forbidden: List<Int> = [],
+}
+
+fn Group.add(edit self, source: Int, take lot: Lot) fails InputError {
+  @units = @units.checked_add(lot.quantity) else fail :too_many_units
+  @lots.push(lot)
+  @sources.push(source)
+}
+
+fn Group.placement(self, share: Share) -> Placement {
+  Placement { item: @sources[share.lot], requirement: share.requirement, count: share.units }
 }
 
 // Returns the number of places of each requirement.
@@ -117,15 +140,20 @@ fn Checklist.needs(self) -> List<Count> fails InputError {
   needs
 }
 
-fn Checklist.lots(self, items: [Item], members: [Int]) -> List<Lot> fails InputError {
-  var lots = List<Lot>(), total = 0
+fn Checklist.group(self, items: [Item], members: [Int]) -> Group fails InputError {
+  var group = Group {}
   for at in members {
-    quantity = Count.of(@quantity(items[at])) else fail :negative_quantity(at)
-    total = total.checked_add(quantity) else fail :too_many_units
-    lots.push(@lot(items[at], quantity))
+    item = items[at]
+    quantity = Count.of(@quantity(item)) else fail :negative_quantity(at)
+    if quantity == 0 { continue }
+    if @forbidden.any(is_forbidden => is_forbidden(item)) {
+      group.forbidden.push(at)
+    } else {
+      group.add(at, @lot(item, quantity))
+    }
   }
 
-  lots
+  group
 }
 
 fn Checklist.lot(self, item: Item, quantity: Count) -> Lot {

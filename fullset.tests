@@ -111,3 +111,18 @@ test "quantities that make no sense are refused" {
   expect check_suppliers([most, row("a", "board", 1)], shelf_kit()) fails :too_many_units
   expect check_suppliers([most, row("b", "board", 1)], shelf_kit()) succeeds
 }
+
+test "a forbidden extra turns a complete group into a near miss, unless it's out of stock" {
+  checklist = Checklist { ..shelf_kit(), forbidden: [is_part(_, "lead")] }
+  rows = [row("a", "bolt", 4), row("a", "board", 1)]
+  expect check_suppliers(rows + [row("a", "lead", 0)], checklist).qualifying.size == 1
+  miss = check_suppliers(rows + [row("a", "lead", 1)], checklist).near_misses[0]
+  expect miss.shortfall == 0 and miss.lacks.is_empty() and miss.forbidden == [2]
+}
+
+test "a forbidden item fills no place, and breaks a tie between near misses" {
+  checklist = Checklist { ..weld_and_drive(), forbidden: [has_skill(_, "banned")] }
+  people = [person("a", "weld"), person("a", "drive banned"), person("b", "weld")]
+  misses = check_crews(people, checklist).near_misses
+  expect misses.map(miss => "{miss.key}{miss.shortfall}") == ["b1", "a1"]
+}

@@ -26,14 +26,29 @@ fn random_case(edit rng: random.Rng) -> Case {
     count: rng.below(3),
   })
 
-  Case { items, checklist: Checklist { requirements, quantity: quantity_of } }
+  var checklist = Checklist { requirements, quantity: quantity_of }
+  while rng.below(4) == 0 { checklist.forbidden.push(has_tag(_, rng.below(tag_count))) }
+
+  Case { items, checklist }
 }
 
 fn Case.report(self) -> Report<Int> { check_groups(@items, item => item.group, @checklist) }
 
-// Lists each of the group's items as many times as its quantity says.
+fn Case.is_forbidden(self, item: Item) -> Bool { @checklist.forbidden.any(test => test(item)) }
+
+fn Case.forbidden(self, group: Int) -> List<Int> {
+  List
+    .filled_by(@items.size, at => at)
+    .filter(
+      at => @items[at].group == group and @items[at].quantity > 0 and @is_forbidden(@items[at])
+    )
+}
+
+// Lists each of the group's usable items as many times as its quantity says.
 fn Case.units(self, group: Int) -> List<Item> {
-  @items.filter(item => item.group == group).flat_map(item => List.filled(item.quantity, item))
+  @items
+    .filter(item => item.group == group and not @is_forbidden(item))
+    .flat_map(item => List.filled(item.quantity, item))
 }
 
 // Returns every tally, of how many items each requirement gets, that the group can reach.
@@ -73,7 +88,7 @@ fn Case.shortfall(self, tallies: [List<Int>], sets: Int) -> Int {
 fn Case.expect_placed(self, group: Int, placements: [Placement], lacks: [fullset.Lack]) {
   for placement in placements {
     item = @items[placement.item]
-    expect item.group == group and placement.count > 0
+    expect item.group == group and placement.count > 0 and not @is_forbidden(item)
     expect @checklist.requirements[placement.requirement].test(item)
     expect placements.filter(other => other.item == placement.item).sum(other => other.count)
       <= item.quantity
@@ -92,12 +107,16 @@ fn Case.expect_model(self) {
   var qualifying = List<Int>(), near_misses = List<(Int, Int)>()
   for group in Set.of(@items.map(item => item.group)) {
     shortfall = @shortfall(@tallies(group), 1)
-    if shortfall == 0 { qualifying.push(group) } else { near_misses.push((shortfall, group)) }
+    if shortfall == 0 and @forbidden(group).is_empty() {
+      qualifying.push(group)
+    } else {
+      near_misses.push((shortfall, group))
+    }
   }
 
   expect report.qualifying.map(group => group.key) == qualifying
   expect report.near_misses.map(miss => (miss.shortfall, miss.key))
-    == near_misses.sorted_by(miss => miss.0)
+    == near_misses.sorted_by(miss => (miss.0, @forbidden(miss.1).size))
 
   for group in report.qualifying {
     @expect_placed(group.key, group.placements, [])
@@ -110,6 +129,7 @@ fn Case.expect_model(self) {
 
   for miss in report.near_misses {
     @expect_placed(miss.key, miss.placements, miss.lacks)
+    expect miss.forbidden == @forbidden(miss.key)
     expect miss.lacks.all(lack => lack.count > 0)
     expect miss.lacks.sum(lack => lack.count) == miss.shortfall
   }
