@@ -9,7 +9,13 @@ import ./solver/best { Assignment, best_assignment, most_sets }
 //
 // A test is a named function, with `_` for the item if it has other arguments, as in
 // `is_part(_, "bolt")`.
-pub data Requirement<Item> { name: Text, test: fn(Item) -> Bool, count: Int = 1 }
+pub data Requirement<Item> {
+  name: Text,
+  test: fn(Item) -> Bool,
+  count: Int = 1,
+  // An item that passes one of these will do instead, if that lets the group fill more places.
+  substitutes: List<fn(Item) -> Bool> = [],
+}
 
 // What a group has to have.
 pub data Checklist<Item> {
@@ -25,7 +31,7 @@ fn just_one<Item>(_item: Item) -> Int { 1 }
 
 // Says that an item fills some of a requirement's places. `item` is an index into the list that was
 // passed to `check_groups`, and `requirement` is one into the checklist's requirements.
-pub data Placement { item: Int, requirement: Int, count: Int }
+pub data Placement { item: Int, requirement: Int, count: Int, is_substitute: Bool = false }
 
 // Says that `count` of a requirement's places stay unfilled.
 pub data Lack { requirement: Int, name: Text, count: Int }
@@ -44,7 +50,8 @@ pub data NearMiss<K> {
   key: K,
   // The fewest places that must stay unfilled.
   shortfall: Int,
-  // Which places those are. Where requirements compete for an item, the later one goes short.
+  // Which places those are. If requirements compete for an item, one that would only take it as a
+  // substitute goes short, or else the later one.
   lacks: List<Lack>,
   // How the other places are filled.
   placements: List<Placement>,
@@ -125,7 +132,12 @@ fn Group.add(edit self, source: Int, take lot: Lot) fails InputError {
 }
 
 fn Group.placement(self, share: Share) -> Placement {
-  Placement { item: @sources[share.lot], requirement: share.requirement, count: share.units }
+  Placement {
+    item: @sources[share.lot],
+    requirement: share.requirement,
+    count: share.units,
+    is_substitute: @lots[share.lot].stands_in_for.has(share.requirement),
+  }
 }
 
 // Returns the number of places of each requirement.
@@ -159,7 +171,11 @@ fn Checklist.group(self, items: [Item], members: [Int]) -> Group fails InputErro
 fn Checklist.lot(self, item: Item, quantity: Count) -> Lot {
   var lot = Lot { quantity, suits: [] }
   for at, requirement in @requirements {
-    if requirement.test(item) { lot.suits.push(at) }
+    if requirement.test(item) {
+      lot.suits.push(at)
+    } else if requirement.substitutes.any(will_do => will_do(item)) {
+      lot.stands_in_for.push(at)
+    }
   }
 
   lot

@@ -126,3 +126,30 @@ test "a forbidden item fills no place, and breaks a tie between near misses" {
   misses = check_crews(people, checklist).near_misses
   expect misses.map(miss => "{miss.key}{miss.shortfall}") == ["b1", "a1"]
 }
+
+fn bolts_or_screws(count: Int) -> Requirement<Row> {
+  Requirement { ..parts("bolt", count), substitutes: [is_part(_, "screw")] }
+}
+
+test "substitutes only make up the difference, and count toward sets" {
+  checklist = Checklist { requirements: [bolts_or_screws(4)], quantity: stock_of }
+  group = check_suppliers([row("a", "screw", 9), row("a", "bolt", 3)], checklist).qualifying[0]
+  expect group.sets == 3
+  expect group.placements == [
+    Placement { item: 0, requirement: 0, count: 1, is_substitute: true },
+    Placement { item: 1, requirement: 0, count: 3 },
+  ]
+}
+
+test "a supplier that has just a screw lacks the bolt, and not the screw" {
+  checklist = Checklist { requirements: [bolts_or_screws(1), parts("screw", 1)] }
+  miss = check_suppliers([row("a", "screw", 1)], checklist).near_misses[0]
+  expect miss.lacks.map(lack => lack.name) == ["bolt"]
+}
+
+test "a requirement that's already met switches to a substitute to free an item" {
+  welder = Requirement { ..skilled("weld"), substitutes: [has_skill(_, "solder")] }
+  checklist = Checklist { requirements: [welder, skilled("drive")] }
+  report = check_crews([person("a", "weld drive"), person("a", "solder")], checklist)
+  expect report.qualifying[0].placements.map(placement => placement.requirement) == [1, 0]
+}

@@ -7,10 +7,12 @@ part assignment_proofs
 
 pub type Count = Int where it >= 0
 
-// Some identical units, and the requirements that they suit.
-pub data Lot { quantity: Count, suits: List<Int> }
+// Some identical units, the requirements that they suit, and those that take them as substitutes.
+pub data Lot { quantity: Count, suits: List<Int>, stands_in_for: List<Int> = [] }
 
-pub fn Lot.fits(self, requirement: Int) -> Bool { @suits.has(requirement) }
+pub fn Lot.fits(self, requirement: Int) -> Bool {
+  @suits.has(requirement) or @stands_in_for.has(requirement)
+}
 
 // Some of a lot's units, each of which fills one of a requirement's places.
 pub data Share { lot: Int, requirement: Int, units: Count }
@@ -86,6 +88,7 @@ fn Lot.fits_any(self, is_marked: [Bool]) -> Bool {
   claim result == any r in 0..is_marked.size { is_marked[r] and @fits(r) }
 
   @suits.any(requirement => is_marked.get(requirement) == true)
+    or @stands_in_for.any(requirement => is_marked.get(requirement) == true)
 }
 
 // Returns the number of units that fit a scarce requirement.

@@ -28,9 +28,10 @@ test "huge quantities are moved in one step" {
 test "tight problems are solved, and the same places stay unfilled in any order" (seed: u64) {
   var rng = random.new(seed)
   needs = List<Count>.filled_by(1 + rng.below(30), _ => rng.below(9))
-  var lots = List.filled_by(rng.below(3 * needs.size), _ => Lot {
-    quantity: rng.below(6),
-    suits: Set.of(List.filled_by(rng.below(4), _ => rng.below(needs.size))).keys(),
+  var lots = List.filled_by(rng.below(3 * needs.size), _ => {
+    fits = Set.of(List.filled_by(rng.below(4), _ => rng.below(needs.size))).keys()
+    split = rng.below(fits.size + 1)
+    Lot { quantity: rng.below(6), suits: fits[..split], stands_in_for: fits[split..] }
   })
 
   unfilled = best_assignment(lots, needs).unfilled

@@ -27,21 +27,31 @@ type Demand {
 
 type Search { stocks: List<Stock>, demands: List<Demand> }
 
-// Requirements are filled in order, and one that gives up a unit always gets another. So which
-// places stay unfilled depends on the order of the requirements, and not on that of the lots.
+// Requirements are filled in order, first without substitutes and then with them, and one that
+// gives up a unit always gets another. So which places stay unfilled depends on the order of the
+// requirements, and not on that of the lots.
 pub fn propose(lots: [Lot], needs: [Count]) -> Proposal {
   var search = Search {
     stocks: lots.map(lot => Stock { spare: lot.quantity }),
     demands: needs.map(need => Demand { unfilled: need }),
   }
 
-  for at, lot in lots {
-    for requirement in lot.suits { search.demands[requirement].candidates.push(at) }
-  }
-
-  for requirement in 0..needs.size { search.fill(requirement) }
+  for at, lot in lots { search.offer(at, lot.suits) }
+  search.fill_all()
+  for at, lot in lots { search.offer(at, lot.stands_in_for) }
+  search.fill_all()
 
   Proposal { shares: search.shares(), is_scarce: search.demands.map(demand => demand.is_scarce) }
+}
+
+fn Search.offer(edit self, lot: Int, requirements: [Int]) {
+  for requirement in requirements { @demands[requirement].candidates.push(lot) }
+}
+
+fn Search.fill_all(edit self) {
+  // Lots that were offered since the last round may have opened new chains.
+  for edit demand in @demands { demand.is_scarce = false }
+  for requirement in 0..@demands.size { @fill(requirement) }
 }
 
 fn Search.fill(edit self, requirement: Int) {

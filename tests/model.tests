@@ -24,6 +24,8 @@ fn random_case(edit rng: random.Rng) -> Case {
     name: "need {at}",
     test: has_tag(_, rng.below(tag_count)),
     count: rng.below(3),
+    substitutes: List<fn(Item) -> Bool>
+      .filled_by(rng.below(3), _ => has_tag(_, rng.below(tag_count))),
   })
 
   var checklist = Checklist { requirements, quantity: quantity_of }
@@ -33,6 +35,10 @@ fn random_case(edit rng: random.Rng) -> Case {
 }
 
 fn Case.report(self) -> Report<Int> { check_groups(@items, item => item.group, @checklist) }
+
+fn accepts(requirement: Requirement<Item>, item: Item) -> Bool {
+  requirement.test(item) or requirement.substitutes.any(test => test(item))
+}
 
 fn Case.is_forbidden(self, item: Item) -> Bool { @checklist.forbidden.any(test => test(item)) }
 
@@ -59,7 +65,7 @@ fn Case.tallies(self, group: Int) -> List<List<Int>> {
   for item in @units(group) {
     for tally in tallies.keys() {
       for at, requirement in requirements {
-        if requirement.test(item) { tallies.add(plus_one(tally, at)) }
+        if accepts(requirement, item) { tallies.add(plus_one(tally, at)) }
       }
     }
   }
@@ -89,7 +95,8 @@ fn Case.expect_placed(self, group: Int, placements: [Placement], lacks: [fullset
   for placement in placements {
     item = @items[placement.item]
     expect item.group == group and placement.count > 0 and not @is_forbidden(item)
-    expect @checklist.requirements[placement.requirement].test(item)
+    requirement = @checklist.requirements[placement.requirement]
+    expect accepts(requirement, item) and placement.is_substitute == not requirement.test(item)
     expect placements.filter(other => other.item == placement.item).sum(other => other.count)
       <= item.quantity
   }
@@ -99,6 +106,22 @@ fn Case.expect_placed(self, group: Int, placements: [Placement], lacks: [fullset
       placements.filter(placement => placement.requirement == at).sum(placement => placement.count)
     lacking = lacks.filter(lack => lack.requirement == at and lack.name == requirement.name)
     expect filled + lacking.sum(lack => lack.count) == requirement.count
+  }
+}
+
+// Expects substitutes only if they fill more places, and never in place of a leftover that suits.
+fn Case.expect_substitutes_needed(self, group: Int, placements: [Placement], shortfall: Int) {
+  var strict = copy self
+  for edit requirement in strict.checklist.requirements { requirement.substitutes = [] }
+  substitutes = placements.filter(placement => placement.is_substitute)
+  expect substitutes.is_empty() == (strict.shortfall(strict.tallies(group), 1) == shortfall)
+
+  for at, item in @items {
+    used = placements.filter(placement => placement.item == at).sum(placement => placement.count)
+    if item.group != group or @is_forbidden(item) or used >= item.quantity { continue }
+    expect not substitutes.any(
+      placement => @checklist.requirements[placement.requirement].test(item)
+    )
   }
 }
 
@@ -120,6 +143,7 @@ fn Case.expect_model(self) {
 
   for group in report.qualifying {
     @expect_placed(group.key, group.placements, [])
+    @expect_substitutes_needed(group.key, group.placements, 0)
     expect (group.sets is none)
       == @checklist.requirements.all(requirement => requirement.count == 0)
     sets = group.sets else continue
@@ -129,6 +153,7 @@ fn Case.expect_model(self) {
 
   for miss in report.near_misses {
     @expect_placed(miss.key, miss.placements, miss.lacks)
+    @expect_substitutes_needed(miss.key, miss.placements, miss.shortfall)
     expect miss.forbidden == @forbidden(miss.key)
     expect miss.lacks.all(lack => lack.count > 0)
     expect miss.lacks.sum(lack => lack.count) == miss.shortfall
