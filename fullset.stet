@@ -22,6 +22,8 @@ pub data Checklist<Item> {
   requirements: List<Requirement<Item>>,
   // An item that passes one of these tests keeps its group from qualifying, and fills no place.
   forbidden: List<fn(Item) -> Bool> = [],
+  // Lets an item count toward several requirements, though still only once toward each.
+  allows_reuse: Bool = false,
   // For an item that stands for several identical ones, as a row of stock does. Each of its units
   // counts as an item, so a quantity of 0 counts as none.
   quantity: fn(Item) -> Int = just_one,
@@ -160,6 +162,8 @@ fn Checklist.group(self, items: [Item], members: [Int]) -> Group fails InputErro
     if quantity == 0 { continue }
     if @forbidden.any(is_forbidden => is_forbidden(item)) {
       group.forbidden.push(at)
+    } else if @allows_reuse {
+      for lot in copies_for_reuse(@lot(item, quantity)) { group.add(at, lot) }
     } else {
       group.add(at, @lot(item, quantity))
     }
@@ -179,6 +183,16 @@ fn Checklist.lot(self, item: Item, quantity: Count) -> Lot {
   }
 
   lot
+}
+
+// Gives each requirement its own copy of a lot, so that they don't compete for it.
+fn copies_for_reuse(lot: Lot) -> List<Lot> {
+  lot.suits.map(requirement => Lot { quantity: lot.quantity, suits: [requirement] })
+    + lot.stands_in_for.map(requirement => Lot {
+      quantity: lot.quantity,
+      suits: [],
+      stands_in_for: [requirement],
+    })
 }
 
 fn Checklist.lacks(self, best: Assignment) -> List<Lack> {

@@ -153,3 +153,14 @@ test "a requirement that's already met switches to a substitute to free an item"
   report = check_crews([person("a", "weld drive"), person("a", "solder")], checklist)
   expect report.qualifying[0].placements.map(placement => placement.requirement) == [1, 0]
 }
+
+test "with reuse, one person can be the welder and the driver" {
+  checklist = Checklist { ..weld_and_drive(), allows_reuse: true }
+  group = check_crews([person("a", "weld drive")], checklist).qualifying[0]
+  expect group.sets == 1 and group.placements.map(placement => placement.item) == [0, 0]
+}
+
+test "even with reuse, one person can't be two welders" {
+  checklist = Checklist { requirements: [skilled("weld", 2)], allows_reuse: true }
+  expect check_crews([person("a", "weld")], checklist).near_misses[0].shortfall == 1
+}

@@ -28,7 +28,7 @@ fn random_case(edit rng: random.Rng) -> Case {
       .filled_by(rng.below(3), _ => has_tag(_, rng.below(tag_count))),
   })
 
-  var checklist = Checklist { requirements, quantity: quantity_of }
+  var checklist = Checklist { requirements, quantity: quantity_of, allows_reuse: rng.below(4) == 0 }
   while rng.below(4) == 0 { checklist.forbidden.push(has_tag(_, rng.below(tag_count))) }
 
   Case { items, checklist }
@@ -67,6 +67,13 @@ fn Case.tallies(self, group: Int) -> List<List<Int>> {
       for at, requirement in requirements {
         if accepts(requirement, item) { tallies.add(plus_one(tally, at)) }
       }
+
+      // With reuse, an item does the most good by counting everywhere that it's accepted.
+      if @checklist.allows_reuse {
+        tallies.add(
+          List.filled_by(tally.size, at => tally[at] + Int(accepts(requirements[at], item)))
+        )
+      }
     }
   }
 
@@ -90,6 +97,14 @@ fn Case.shortfall(self, tallies: [List<Int>], sets: Int) -> Int {
   shortfalls.min() else panic("the empty tally is always there")
 }
 
+// Returns how many of an item's units a requirement can't have any more.
+fn Case.used(self, placements: [Placement], item: Int, requirement: Int) -> Int {
+  placements
+    .filter(placement => placement.item == item)
+    .filter(placement => placement.requirement == requirement or not @checklist.allows_reuse)
+    .sum(placement => placement.count)
+}
+
 // Expects the placements to keep the rules, and to fill exactly the places that aren't lacking.
 fn Case.expect_placed(self, group: Int, placements: [Placement], lacks: [fullset.Lack]) {
   for placement in placements {
@@ -97,8 +112,7 @@ fn Case.expect_placed(self, group: Int, placements: [Placement], lacks: [fullset
     expect item.group == group and placement.count > 0 and not @is_forbidden(item)
     requirement = @checklist.requirements[placement.requirement]
     expect accepts(requirement, item) and placement.is_substitute == not requirement.test(item)
-    expect placements.filter(other => other.item == placement.item).sum(other => other.count)
-      <= item.quantity
+    expect @used(placements, placement.item, placement.requirement) <= item.quantity
   }
 
   for at, requirement in @checklist.requirements {
@@ -117,11 +131,11 @@ fn Case.expect_substitutes_needed(self, group: Int, placements: [Placement], sho
   expect substitutes.is_empty() == (strict.shortfall(strict.tallies(group), 1) == shortfall)
 
   for at, item in @items {
-    used = placements.filter(placement => placement.item == at).sum(placement => placement.count)
-    if item.group != group or @is_forbidden(item) or used >= item.quantity { continue }
-    expect not substitutes.any(
-      placement => @checklist.requirements[placement.requirement].test(item)
-    )
+    if item.group != group or @is_forbidden(item) { continue }
+    for placement in substitutes {
+      suits = @checklist.requirements[placement.requirement].test(item)
+      expect not suits or @used(placements, at, placement.requirement) == item.quantity
+    }
   }
 }
 
@@ -180,5 +194,22 @@ test "the order of the items changes no verdict, count of sets or lack" (seed: u
     before = verdicts(case.report())
     rng.shuffle(edit case.items)
     expect verdicts(case.report()) == before
+  }
+}
+
+test "a near miss qualifies once it gets what it lacks and loses what's forbidden" (seed: u64) {
+  var rng = random.new(seed)
+  case = random_case(edit rng)
+  for miss in case.report().near_misses {
+    var mended = copy case
+    for at in miss.forbidden { mended.items[at].quantity = 0 }
+    for lack in miss.lacks {
+      // Only this requirement accepts the new items, and nothing forbids them.
+      tag = tag_count + lack.requirement
+      mended.checklist.requirements[lack.requirement].substitutes.push(has_tag(_, tag))
+      mended.items.push(Item { group: miss.key, tags: [tag], quantity: lack.count })
+    }
+
+    expect mended.report().qualifying.any(group => group.key == miss.key)
   }
 }
