@@ -1,0 +1,88 @@
+// Checks large inputs whose answers are known, and prints how long each took.
+
+import fullset { Checklist, Report, Requirement, check_groups }
+import random
+
+data Item { group: Int, tags: List<Int> }
+data WrongAnswer { title: Text }
+
+fn has_tag(item: Item, tag: Int) -> Bool { item.tags.has(tag) }
+
+// Checks the items against a requirement for each tag, with `count` places each.
+fn run(title: Str, items: [Item], tag_count: Int, count: Int, is_right: fn(Report<Int>) -> Bool) {
+  requirements = List.filled_by(tag_count, tag => Requirement<Item> {
+    name: "{tag}",
+    test: has_tag(_, tag),
+    count,
+  })
+
+  start = Clock.monotonic()
+  report = check_groups(items, item => item.group, Checklist { requirements })
+  Console.print("{title}: {Clock.monotonic() - start}")
+  if not is_right(report) { fail WrongAnswer { title } }
+}
+
+// Makes one group in which the tags can be shared out evenly, though only if nearly every item is
+// put in the right place: each has a tag in turn, and `extra` others that lean toward the first
+// tags.
+fn tight_group(size: Int, tag_count: Int, extra: Int) -> List<Item> {
+  var rng = random.new(1)
+  var items = List.filled_by(size, at => Item {
+    group: 0,
+    tags: [at % tag_count] + List.filled_by(extra, _ => rng.below(1 + rng.below(tag_count))),
+  })
+
+  rng.shuffle(edit items)
+  items
+}
+
+fn has_sets(report: Report<Int>, sets: Int) -> Bool {
+  report.qualifying.size == 1 and report.qualifying[0].sets == sets
+}
+
+fn main() {
+  // Each group has ten items. Only the even ones have all ten tags.
+  small_groups =
+    List.filled_by(1_000_000, at => Item { group: at / 10, tags: [at % 10 / (1 + at / 10 % 2)] })
+  run("a million items in 100,000 groups", small_groups, 10, 1, report => {
+    report.qualifying.size == 50_000 and report.near_misses.all(miss => miss.shortfall == 5)
+  })
+
+  tight = tight_group(1_000_000, 20, 2)
+  run("a million items, 20 requirements", tight, 20, 1, report => has_sets(report, 50_000))
+  run(
+    "the same, as a near miss",
+    tight,
+    20,
+    50_001,
+    report => report.near_misses[0].shortfall == 20,
+  )
+  run(
+    "100,000 items, 1,000 requirements",
+    tight_group(100_000, 1000, 3),
+    1000,
+    1,
+    report => has_sets(report, 100),
+  )
+  run(
+    "10,000 items that each suit hundreds",
+    tight_group(10_000, 1000, 300),
+    1000,
+    1,
+    report => has_sets(report, 10),
+  )
+
+  // Each requirement first takes the items that the next one needs, so all of them have to move.
+  ladder = List.filled_by(100_000, at => Item {
+    group: 0,
+    tags: if at < 99_900 { [at / 100, at / 100 + 1] } else { [0] },
+  })
+
+  run("a chain of 1,000 requirements", ladder, 1000, 100, report => has_sets(report, 1))
+
+  // An item has every tag up to its grade, and the best items come first, so the first requirements
+  // waste them.
+  graded =
+    List.filled_by(10_000, at => Item { group: 0, tags: List.filled_by(500 - at / 20, tag => tag) })
+  run("500 grades", graded, 500, 20, report => has_sets(report, 1))
+}
