@@ -2,7 +2,7 @@
 
 pub module
 
-import ./solver/assignment { Count, Lot, Share }
+import ./solver/assignment { Count, Lot, Share, can_leave_unfilled, is_most_sets, is_shortfall }
 import ./solver/best { Assignment, best_assignment, most_sets }
 
 // Asks for `count` items that pass `test`. Each of those is one place to fill.
@@ -89,34 +89,80 @@ pub fn check_groups<Item, K: Key + Copy + Owned>(
   key: fn(Item) -> K,
   checklist: Checklist<Item>,
 ) -> Report<K> fails InputError {
-  needs = checklist.needs()
-  var groups = Map<K, List<Int>>()
-  for at, item in items { groups.get_or_insert(key(item), []).push(at) }
-
-  var report = Report<K> { qualifying: [], near_misses: [] }
-  for group_key, members in groups {
-    group = checklist.group(items, members)
-    best = best_assignment(group.lots, needs)
-    placements = best.shares.map(share => group.placement(share))
-    if best.shortfall == 0 and group.forbidden.is_empty() {
-      report.qualifying.push(Qualified {
-        key: group_key,
-        sets: most_sets(group.lots, needs),
-        placements,
-      })
-    } else {
-      report.near_misses.push(NearMiss {
-        key: group_key,
-        shortfall: best.shortfall,
-        lacks: checklist.lacks(best),
-        placements,
-        forbidden: group.forbidden,
-      })
+  // Each group is reported exactly once.
+  claim if succeeds {
+    every item in items {
+      result.qualifying.count(group => group.key == key(item))
+          + result.near_misses.count(miss => miss.key == key(item))
+        == 1
     }
   }
 
-  report.near_misses.sort_by(miss => (miss.shortfall, miss.forbidden.size))
-  report
+  // No near miss comes after one that lacks more.
+  claim if succeeds {
+    every i, miss in result.near_misses {
+      every earlier in result.near_misses[..i] { earlier.shortfall <= miss.shortfall }
+    }
+  }
+
+  needs = checklist.needs()
+  var groups = Map<K, List<Int>>()
+  for at, item in items {
+    invariant every earlier in items[..at] { groups.has(key(earlier)) }
+
+    groups.get_or_insert(key(item), []).push(at)
+  }
+
+  var qualifying = List<Qualified<K>>(), near_misses = List<NearMiss<K>>()
+  for group_key, members in groups {
+    invariant every k, _ in groups {
+      qualifying.count(group => group.key == k) + near_misses.count(miss => miss.key == k)
+        == Int(not _rest.has(k))
+    }
+
+    match checklist.judge(group_key, checklist.group(items, members), needs) {
+      :qualified(group) => qualifying.push(group)
+      :near_miss(miss) => near_misses.push(miss)
+    }
+  }
+
+  near_misses.sort_by(miss => (miss.shortfall, miss.forbidden.size))
+  Report { qualifying, near_misses }
+}
+
+type Verdict<K> = qualified(Qualified<K>) | near_miss(NearMiss<K>)
+
+// Decides whether one group qualifies.
+fn Checklist.judge<Item, K: Copy>(self, take key: K, group: Group, needs: [Count]) -> Verdict<K> {
+  spec lots = group.lots
+  claim (result is :qualified(_))
+    == (group.forbidden.is_empty() and can_leave_unfilled(lots, needs, 0))
+  claim if result is :qualified(found) {
+    identical(found.key, key)
+      and if found.sets is some(sets) {
+        is_most_sets(lots, needs, sets)
+      } else {
+        every need in needs { need == 0 }
+      }
+  }
+
+  claim if result is :near_miss(miss) {
+    identical(miss.key, key) and is_shortfall(lots, needs, miss.shortfall)
+  }
+
+  best = best_assignment(group.lots, needs)
+  placements = best.shares.map(share => group.placement(share))
+  if best.shortfall == 0 and group.forbidden.is_empty() {
+    return :qualified(Qualified { key, sets: most_sets(group.lots, needs), placements })
+  }
+
+  :near_miss(NearMiss {
+    key,
+    shortfall: best.shortfall,
+    lacks: @lacks(best),
+    placements,
+    forbidden: group.forbidden,
+  })
 }
 
 // A group as the solver sees it. `sources` has the index of the item that each lot came from.
@@ -144,6 +190,10 @@ fn Group.placement(self, share: Share) -> Placement {
 
 // Returns the number of places of each requirement.
 fn Checklist.needs(self) -> List<Count> fails InputError {
+  claim if succeeds {
+    result.size == @requirements.size and every r, need in result { need == @requirements[r].count }
+  }
+
   var needs = List<Count>(), total = 0
   for requirement in @requirements {
     need = Count.of(requirement.count) else fail :negative_count(requirement.name)
@@ -154,13 +204,32 @@ fn Checklist.needs(self) -> List<Count> fails InputError {
   needs
 }
 
+// Gathers the items whose indexes are in `members`.
 fn Checklist.group(self, items: [Item], members: [Int]) -> Group fails InputError {
+  require members.all(at => 0 <= at < items.size)
+  claim if succeeds {
+    result.forbidden == members.filter(at => @forbids(items[at]) and @quantity(items[at]) > 0)
+  }
+
+  claim if succeeds and not @allows_reuse {
+    result.sources == members.filter(at => not @forbids(items[at]) and @quantity(items[at]) > 0)
+      and @describes(result, items)
+  }
+
   var group = Group {}
-  for at in members {
+  for done, at in members {
+    invariant group.forbidden
+      == members[..done].filter(i => @forbids(items[i]) and @quantity(items[i]) > 0)
+    invariant if not @allows_reuse {
+      group.sources
+          == members[..done].filter(i => not @forbids(items[i]) and @quantity(items[i]) > 0)
+        and @describes(group, items)
+    }
+
     item = items[at]
     quantity = Count.of(@quantity(item)) else fail :negative_quantity(at)
     if quantity == 0 { continue }
-    if @forbidden.any(is_forbidden => is_forbidden(item)) {
+    if passes_any(@forbidden, item) {
       group.forbidden.push(at)
     } else if @allows_reuse {
       for lot in copies_for_reuse(@lot(item, quantity)) { group.add(at, lot) }
@@ -173,17 +242,35 @@ fn Checklist.group(self, items: [Item], members: [Int]) -> Group fails InputErro
 }
 
 fn Checklist.lot(self, item: Item, quantity: Count) -> Lot {
+  claim result.quantity == quantity
+  claim every r, requirement in @requirements { result.fits(r) == requirement.accepts(item) }
+
   var lot = Lot { quantity, suits: [] }
   for at, requirement in @requirements {
+    invariant every r, other in @requirements { lot.fits(r) == (r < at and other.accepts(item)) }
+
     if requirement.test(item) {
       lot.suits.push(at)
-    } else if requirement.substitutes.any(will_do => will_do(item)) {
+    } else if passes_any(requirement.substitutes, item) {
       lot.stands_in_for.push(at)
     }
   }
 
   lot
 }
+
+fn passes_any<Item>(tests: [fn(Item) -> Bool], item: Item) -> Bool {
+  claim result == any at in 0..tests.size { passes(tests, at, item) }
+
+  for at in 0..tests.size {
+    if passes(tests, at, item) { return true }
+  }
+
+  false
+}
+
+// The prover can only follow a search through stored functions if it calls them by a named one.
+fn passes<Item>(tests: [fn(Item) -> Bool], at: Int, item: Item) -> Bool { tests[at](item) }
 
 // Gives each requirement its own copy of a lot, so that they don't compete for it.
 fn copies_for_reuse(lot: Lot) -> List<Lot> {
@@ -204,4 +291,23 @@ fn Checklist.lacks(self, best: Assignment) -> List<Lack> {
   }
 
   lacks
+}
+
+// The claims above are written in terms of these definitions, which are never compiled.
+
+spec fn Requirement.accepts(self, item: Item) -> Bool {
+  @test(item) or passes_any(@substitutes, item)
+}
+
+spec fn Checklist.forbids(self, item: Item) -> Bool { passes_any(@forbidden, item) }
+
+// Each lot has its item's quantity, and fits exactly the requirements that accept that item.
+spec fn Checklist.describes(self, group: Group, items: [Item]) -> Bool {
+  group.lots.size == group.sources.size and every l, source in group.sources {
+    0 <= source < items.size
+      and group.lots[l].quantity == @quantity(items[source])
+      and every r, requirement in @requirements {
+        group.lots[l].fits(r) == requirement.accepts(items[source])
+      }
+  }
 }

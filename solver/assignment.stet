@@ -59,6 +59,25 @@ pub spec fn is_best(lots: [Lot], needs: [Count], shares: [Share]) -> Bool {
   }
 }
 
+pub spec fn can_leave_unfilled(lots: [Lot], needs: [Count], places: Int) -> Bool {
+  any shares: List<Share> {
+    is_valid(lots, needs, shares) and needs.sum() - total_units(shares) == places
+  }
+}
+
+// Some valid assignment leaves this many places unfilled, and none leaves fewer.
+pub spec fn is_shortfall(lots: [Lot], needs: [Count], places: Int) -> Bool {
+  can_leave_unfilled(lots, needs, places) and every shares: List<Share> {
+    if is_valid(lots, needs, shares) { needs.sum() - total_units(shares) >= places }
+  }
+}
+
+// The lots can supply this many sets, and not one more.
+pub spec fn is_most_sets(lots: [Lot], needs: [Count], sets: Int) -> Bool {
+  (any shares: List<Share> { makes_sets(lots, needs, shares, sets) })
+    and is_set_limit(lots, needs, sets)
+}
+
 // Returns how many of each requirement's places stay unfilled, or none if the shares aren't valid.
 pub fn unfilled_places(lots: [Lot], needs: [Count], shares: [Share]) -> List<Count>? {
   claim (result is not none) == is_valid(lots, needs, shares)

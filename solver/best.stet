@@ -2,8 +2,8 @@
 // here before anything relies on it, so the search can change without touching a proof.
 
 import ./assignment {
-  Count, Lot, Share, fill_limit, is_best, is_set_limit, makes_sets, set_limit, total_units,
-  unfilled_places, units_for,
+  Count, Lot, Share, fill_limit, is_best, is_most_sets, is_set_limit, makes_sets, set_limit,
+  total_units, unfilled_places, units_for,
 }
 import ./search
 
@@ -39,11 +39,7 @@ pub fn best_assignment(lots: [Lot], needs: [Count]) -> Assignment {
 // short give a lower limit to try next (Dinkelbach's method), so a few tries are enough.
 pub fn most_sets(lots: [Lot], needs: [Count]) -> Count? {
   claim (result is none) == every need in needs { need == 0 }
-  claim if result is some(sets) {
-    any shares: List<Share> { makes_sets(lots, needs, shares, sets) }
-  }
-
-  claim if result is some(sets) { is_set_limit(lots, needs, sets) }
+  claim if result is some(sets) { is_most_sets(lots, needs, sets) }
 
   var sets = try set_limit(lots, needs, List.filled(needs.size, true))
   loop {
