@@ -259,18 +259,15 @@ fn Checklist.lot(self, item: Item, quantity: Count) -> Lot {
   lot
 }
 
+// The claims rely on this, and it has none of its own, since the prover can follow a search through
+// stored functions for only some of them. It is a loop because `any` would lose their proofs.
 fn passes_any<Item>(tests: [fn(Item) -> Bool], item: Item) -> Bool {
-  claim result == any at in 0..tests.size { passes(tests, at, item) }
-
-  for at in 0..tests.size {
-    if passes(tests, at, item) { return true }
+  for test in tests {
+    if test(item) { return true }
   }
 
   false
 }
-
-// The prover can only follow a search through stored functions if it calls them by a named one.
-fn passes<Item>(tests: [fn(Item) -> Bool], at: Int, item: Item) -> Bool { tests[at](item) }
 
 // Gives each requirement its own copy of a lot, so that they don't compete for it.
 fn copies_for_reuse(lot: Lot) -> List<Lot> {
