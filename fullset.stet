@@ -84,7 +84,7 @@ InputError is Shown {
 }
 
 // Groups the items by their keys, and checks each group against the checklist.
-pub fn check_groups<Item, K: Key + Copy + Owned>(
+pub fn check_groups<Item, K: Key + Copy>(
   items: [Item],
   key: fn(Item) -> K,
   checklist: Checklist<Item>,

@@ -164,3 +164,17 @@ test "even with reuse, one person can't be two welders" {
   checklist = Checklist { requirements: [skilled("weld", 2)], allows_reuse: true }
   expect check_crews([person("a", "weld")], checklist).near_misses[0].shortfall == 1
 }
+
+data Cell { owner: Str, value: Str }
+
+fn has_value(cell: Cell, value: Str) -> Bool { cell.value == value }
+
+test "items and keys can borrow from the caller's text" {
+  text = "a x b y"
+  cells = [
+    Cell { owner: text[0..1], value: text[2..3] },
+    Cell { owner: text[4..5], value: text[6..7] },
+  ]
+  checklist = Checklist<Cell> { requirements: [Requirement { name: "y", test: has_value(_, "y") }] }
+  expect check_groups(cells, cell => cell.owner, checklist).qualifying[0].key == "b"
+}
