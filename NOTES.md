@@ -18,3 +18,14 @@
 4. I'm never told to get more than I need: a shortfall is the fewest places that must stay unfilled.
 5. A group can supply as many complete sets as I'm told, and not one more.
 6. Every group is reported exactly once, and no near miss comes after one that lacks more.
+
+## Other rules that a user would notice
+- A group exists only if some item has its key, so an empty list gives an empty report.
+- An item whose quantity is 0 makes its group appear, but fills nothing and is never forbidden.
+- A requirement with a count of 0 is always met. It doesn't forbid anything.
+- A requirement never gets a substitute while an item that passes its own test is left over. A group
+  that needs substitutes may still use more of them than the fewest possible.
+- Which of several equally good items is placed depends on their order.
+- Requirements may share a name. A lack or a placement tells them apart by index.
+- With reuse, a unit counts toward the limit on a group's total once for each requirement that
+  accepts it. Forbidden items don't count toward it.
