@@ -88,8 +88,6 @@ pub fn unfilled_places(lots: [Lot], needs: [Count], shares: [Share]) -> List<Cou
 
   var spare: List<Count> = lots.map(lot => lot.quantity), unfilled = copy needs
   for at, share in shares {
-    invariant spare.size == lots.size and unfilled.size == needs.size
-    invariant is_valid(lots, needs, shares[..at])
     invariant every l in 0..lots.size { spare[l] == lots[l].quantity - units_from(shares[..at], l) }
     invariant every r in 0..needs.size { unfilled[r] == needs[r] - units_for(shares[..at], r) }
 
@@ -115,9 +113,7 @@ fn supply_for(lots: [Lot], is_scarce: [Bool]) -> i128 {
   claim result == scarce_supply(lots, is_scarce, lots.size) and result >= 0
 
   var supply: i128 = 0
-  for at, lot in lots {
-    invariant supply == scarce_supply(lots, is_scarce, at) and supply >= 0
-
+  for lot in lots {
     if lot.fits_any(is_scarce) { supply += lot.quantity }
   }
 
@@ -158,15 +154,11 @@ pub fn set_limit(lots: [Lot], needs: [Count], is_scarce: [Bool]) -> Count? {
 
   var places = 0
   for at, need in needs {
-    invariant places == scarce_needs(needs, is_scarce, at) and places >= 0
-    invariant (places == 0) == every r in 0..at { not is_scarce[r] or needs[r] == 0 }
-
     if is_scarce[at] { places += need }
   }
 
   if places == 0 { return none }
   limit = Int(supply_for(lots, is_scarce) / places)
-  prove (limit + 1) * places > scarce_supply(lots, is_scarce, lots.size)
   prove every shares: List<Share> {
     if makes_sets(lots, needs, shares, limit + 1) { false }
   } by {

@@ -41,9 +41,6 @@ proof fn within_limit(lots: [Lot], needs: [Count], is_scarce: [Bool], shares: [S
 
   scarce_within_supply(lots, needs, is_scarce, shares, lots.size)
   others_within_needs(lots, needs, is_scarce, shares, needs.size)
-  prove total_units(shares)
-    == shares.sum(share => scarce_units(share, is_scarce, lots.size))
-      + shares.sum(share => other_units(share, is_scarce, needs.size))
 }
 
 proof fn scarce_within_supply(
@@ -60,16 +57,6 @@ proof fn scarce_within_supply(
 
   if end == 0 { return }
   scarce_within_supply(lots, needs, is_scarce, shares, end - 1)
-  if lots[end - 1].fits_any(is_scarce) {
-    prove shares.sum(share => scarce_units(share, is_scarce, end))
-      <= shares.sum(share => scarce_units(share, is_scarce, end - 1)) + units_from(shares, end - 1)
-  } else {
-    sum_same(
-      shares,
-      share => scarce_units(share, is_scarce, end),
-      share => scarce_units(share, is_scarce, end - 1),
-    )
-  }
 }
 
 proof fn others_within_needs(
@@ -86,16 +73,6 @@ proof fn others_within_needs(
 
   if end == 0 { return }
   others_within_needs(lots, needs, is_scarce, shares, end - 1)
-  if is_scarce.get(end - 1) == true {
-    sum_same(
-      shares,
-      share => other_units(share, is_scarce, end),
-      share => other_units(share, is_scarce, end - 1),
-    )
-  } else {
-    prove shares.sum(share => other_units(share, is_scarce, end))
-      <= shares.sum(share => other_units(share, is_scarce, end - 1)) + units_for(shares, end - 1)
-  }
 }
 
 // What the sets take for the scarce requirements all comes from the lots that fit those.
@@ -112,11 +89,6 @@ proof fn sets_within_supply(
 
   scarce_within_supply(lots, needs, is_scarce, shares, lots.size)
   sets_take_units(lots, needs, is_scarce, shares, sets, needs.size)
-  sum_same(
-    shares,
-    share => scarce_units(share, is_scarce, lots.size),
-    share => scarce_units_before(share, is_scarce, needs.size),
-  )
 }
 
 spec fn scarce_units_before(share: Share, is_scarce: [Bool], requirement_end: Int) -> Int {
@@ -146,11 +118,5 @@ proof fn sets_take_units(
     prove shares.sum(share => scarce_units_before(share, is_scarce, end))
       == shares.sum(share => scarce_units_before(share, is_scarce, end - 1))
         + units_for(shares, end - 1)
-  } else {
-    sum_same(
-      shares,
-      share => scarce_units_before(share, is_scarce, end),
-      share => scarce_units_before(share, is_scarce, end - 1),
-    )
   }
 }

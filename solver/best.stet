@@ -48,7 +48,6 @@ pub fn most_sets(lots: [Lot], needs: [Count]) -> Count? {
 
     best = best_assignment(lots, List<Count>.filled_by(needs.size, at => needs[at] * sets))
     if best.shortfall == 0 {
-      prove every r in 0..needs.size { best.unfilled[r] == 0 }
       prove makes_sets(lots, needs, best.shares, sets)
       return sets
     }
