@@ -154,6 +154,67 @@ test "a requirement that's already met switches to a substitute to free an item"
   expect report.qualifying[0].placements.map(placement => placement.requirement) == [1, 0]
 }
 
+// Asks for bolts of one size, and takes a larger size as a substitute.
+fn sized(size: Str, larger: Str, count: Int = 1) -> Requirement<Row> {
+  Requirement { ..parts(size, count), substitutes: [is_part(_, larger)] }
+}
+
+fn in_either_order<T: Copy>(list: [T]) -> List<T> { each(copy list, list.reversed()) }
+
+// Describes the only supplier's near miss, in words that don't depend on any order.
+fn near_miss_of(rows: [Row], take requirements: List<Requirement<Row>>) -> List<Text> {
+  miss = check_suppliers(rows, Checklist { requirements, quantity: stock_of }).near_misses[0]
+  placed = miss.placements.map(placement => {
+    role = if placement.is_substitute { "in place of" } else { "as" }
+    "{placement.count} x {rows[placement.item].part} {role} {requirements[placement.requirement].name}"
+  })
+
+  ["{miss.shortfall} short"]
+    + miss.lacks.map(lack => "lacks {lack.count} x {lack.name}")
+    + placed.sorted()
+}
+
+fn one_25_and_one_30() -> List<Row> { [row("a", "25", 1), row("a", "30", 1)] }
+
+test "a requirement that goes short doesn't lose its own part to another's substitute" {
+  requirements = in_either_order([sized("20", "25"), sized("25", "30", 2)])
+  expect near_miss_of(in_either_order(one_25_and_one_30()), requirements)
+    == ["1 short", "lacks 1 x 20", "1 x 25 as 25", "1 x 30 in place of 25"]
+}
+
+test "a row of stock is only a substitute as far as its own requirement can spare it" {
+  rows = [row("a", "25", 150), row("a", "30", 120)]
+  expect near_miss_of(rows, [sized("20", "25", 100), sized("25", "30", 200)]) == [
+    "30 short",
+    "lacks 30 x 20",
+    "120 x 30 in place of 25",
+    "70 x 25 in place of 20",
+    "80 x 25 as 25",
+  ]
+}
+
+test "a requirement that goes short doesn't lose a substitute to a later one" {
+  requirements = [sized("20", "25"), sized("28", "30"), sized("25", "30")]
+  expect near_miss_of(one_25_and_one_30(), requirements)
+    == ["1 short", "lacks 1 x 20", "1 x 25 as 25", "1 x 30 in place of 28"]
+}
+
+test "a requirement gives up its own part if that lets the group qualify" {
+  checklist = Checklist { requirements: [sized("20", "25"), sized("25", "30")] }
+  group = check_suppliers(one_25_and_one_30(), checklist).qualifying[0]
+  expect group.sets == 1
+    and group.placements.map(placement => placement.is_substitute) == [true, true]
+}
+
+test "with reuse, a part serves its own requirement and is another's substitute too" {
+  checklist = Checklist {
+    requirements: [sized("20", "25"), sized("25", "30", 2)],
+    allows_reuse: true,
+  }
+
+  expect check_suppliers(one_25_and_one_30(), checklist).qualifying[0].sets == 1
+}
+
 test "with reuse, one person can be the welder and the driver" {
   checklist = Checklist { ..weld_and_drive(), allows_reuse: true }
   group = check_crews([person("a", "weld drive")], checklist).qualifying[0]
