@@ -59,6 +59,23 @@ pub spec fn is_best(lots: [Lot], needs: [Count], shares: [Share]) -> Bool {
   }
 }
 
+// The right requirements go short. None of them loses a unit that suits it to one that takes it as
+// a substitute, or loses a unit to a later requirement that takes it on the same terms.
+pub spec fn is_fair(lots: [Lot], needs: [Count], shares: [Share]) -> Bool {
+  every share in shares {
+    every short in 0..needs.size {
+      lot = lots[share.lot]
+      if units_for(shares, short) < needs[short] and lot.fits(short) {
+        if lot.suits.has(short) == lot.suits.has(share.requirement) {
+          share.requirement <= short
+        } else {
+          lot.suits.has(share.requirement)
+        }
+      }
+    }
+  }
+}
+
 pub spec fn can_leave_unfilled(lots: [Lot], needs: [Count], places: Int) -> Bool {
   any shares: List<Share> {
     is_valid(lots, needs, shares) and needs.sum() - total_units(shares) == places

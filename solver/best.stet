@@ -2,8 +2,8 @@
 // here before anything relies on it, so the search can change without touching a proof.
 
 import ./assignment {
-  Count, Lot, Share, fill_limit, is_best, is_most_sets, is_set_limit, makes_sets, set_limit,
-  total_units, unfilled_places, units_for,
+  Count, Lot, Share, fill_limit, is_best, is_fair, is_most_sets, is_set_limit, makes_sets,
+  set_limit, total_units, unfilled_places, units_for,
 }
 import ./search
 
@@ -19,6 +19,7 @@ pub data Assignment {
 // The needs have to add up to an Int.
 pub fn best_assignment(lots: [Lot], needs: [Count]) -> Assignment {
   claim is_best(lots, needs, result.shares)
+  claim is_fair(lots, needs, result.shares)
   claim result.shortfall == needs.sum() - total_units(result.shares)
   claim result.shortfall == result.unfilled.sum()
   claim result.unfilled.size == needs.size

@@ -34,6 +34,28 @@ fn random_case(edit rng: random.Rng) -> Case {
   Case { items, checklist }
 }
 
+// Makes one group, and a checklist whose lines each ask for a size and take a larger one instead.
+// One line's substitute is often another's own part, so making room takes long chains.
+fn random_sizes_case(edit rng: random.Rng) -> Case {
+  items = List.filled_by(rng.below(7), _ => Item {
+    group: 0,
+    tags: [rng.below(tag_count + 1)],
+    quantity: [1, 1, 1, 2][rng.below(4)],
+  })
+
+  requirements = List.filled_by(6, at => {
+    size = rng.below(tag_count)
+    Requirement<Item> {
+      name: "need {at}",
+      test: has_tag(_, size),
+      count: 1 + rng.below(2),
+      substitutes: [has_tag(_, size + 1 + rng.below(2))],
+    }
+  })
+
+  Case { items, checklist: Checklist { requirements, quantity: quantity_of } }
+}
+
 fn Case.report(self) -> Report<Int> { check_groups(@items, item => item.group, @checklist) }
 
 fn accepts(requirement: Requirement<Item>, item: Item) -> Bool {
@@ -139,6 +161,20 @@ fn Case.expect_substitutes_needed(self, group: Int, placements: [Placement], sho
   }
 }
 
+// Expects the right requirements to go short, where several compete for an item.
+fn Case.expect_right_lacks(self, miss: fullset.NearMiss<Int>) {
+  if @checklist.allows_reuse { return }
+  for lack in miss.lacks {
+    short = @checklist.requirements[lack.requirement]
+    for placement in miss.placements {
+      item = @items[placement.item]
+      expect not (short.test(item) and placement.is_substitute)
+      is_on_same_terms = accepts(short, item) and short.test(item) != placement.is_substitute
+      expect not (is_on_same_terms and placement.requirement > lack.requirement)
+    }
+  }
+}
+
 fn Case.expect_model(self) {
   report = @report()
   var qualifying = List<Int>(), near_misses = List<(Int, Int)>()
@@ -168,6 +204,7 @@ fn Case.expect_model(self) {
   for miss in report.near_misses {
     @expect_placed(miss.key, miss.placements, miss.lacks)
     @expect_substitutes_needed(miss.key, miss.placements, miss.shortfall)
+    @expect_right_lacks(miss)
     expect miss.forbidden == @forbidden(miss.key)
     expect miss.lacks.all(lack => lack.count > 0)
     expect miss.lacks.sum(lack => lack.count) == miss.shortfall
@@ -187,10 +224,15 @@ test "reports agree with trying every assignment" (seed: u64) {
   for _ in 0..10 { random_case(edit rng).expect_model() }
 }
 
+test "reports on checklists that take a larger size agree with the model too" (seed: u64) {
+  var rng = random.new(seed)
+  for _ in 0..10 { random_sizes_case(edit rng).expect_model() }
+}
+
 test "the order of the items changes no verdict, count of sets or lack" (seed: u64) {
   var rng = random.new(seed)
-  for _ in 0..10 {
-    var case = random_case(edit rng)
+  for at in 0..20 {
+    var case = if at < 10 { random_case(edit rng) } else { random_sizes_case(edit rng) }
     before = verdicts(case.report())
     rng.shuffle(edit case.items)
     expect verdicts(case.report()) == before
