@@ -18,6 +18,10 @@
 4. I'm never told to get more than I need: a shortfall is the fewest places that must stay unfilled.
 5. A group can supply as many complete sets as I'm told, and not one more.
 6. Every group is reported exactly once, and no near miss comes after one that lacks more.
+7. I'm never told to get the wrong thing. Without reuse, a requirement that goes short loses no item
+   that passes its own test to another's substitute, and no item to a later requirement that takes
+   it on the same terms.
+8. What a group lacks never depends on the order of its items.
 
 ## Other rules that a user would notice
 - A group exists only if some item has its key, so an empty list gives an empty report.
@@ -25,6 +29,7 @@
 - A requirement with a count of 0 is always met. It doesn't forbid anything.
 - A requirement never gets a substitute while an item that passes its own test is left over. A group
   that needs substitutes may still use more of them than the fewest possible.
+- Where several answers keep rule 7, any of them will do.
 - Which of several equally good items is placed depends on their order.
 - Requirements may share a name. A lack or a placement tells them apart by index.
 - With reuse, a unit counts toward the limit on a group's total once for each requirement that

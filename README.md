@@ -59,9 +59,15 @@ the item goes. [demo/main.stet](demo/main.stet) adds stock levels, substitutes a
 | `report.near_misses` | All the others: smallest shortfall first, then fewest forbidden items, then in that same order. |
 | `group.sets` | How many complete sets the group could supply at once, or none if a set has no places. |
 | `miss.shortfall` | The fewest places that must stay unfilled. It's 0 if forbidden items are the only fault. |
-| `miss.lacks` | Those places, by requirement. If requirements compete for an item, one that would only take it as a substitute goes short, or else the later one. |
+| `miss.lacks` | Those places, by requirement. The rule below says which go short, and the order of the items never changes that. |
 | `miss.forbidden` | The indexes of the forbidden items in your list. |
 | `placements` | Which items fill which requirement, by their indexes, for one set or as much of one as there is. |
+
+If requirements compete for an item, one that would only take it as a substitute goes short, or else
+the later one. So without reuse, when a requirement goes short:
+- No item that passes its own test is placed as another requirement's substitute.
+- No item that it accepts is placed with a later requirement on the same terms: both by their own
+  tests, or both as a substitute.
 
 `check_groups` fails with an `InputError` if a count or a quantity is negative, or if the counts or
 a group's quantities add up to more than an Int can hold.
@@ -77,6 +83,7 @@ these properties:
 - No item fills two places without reuse, or a place whose requirement doesn't accept it.
 - A group qualifies exactly when a valid assignment fills every place and it holds nothing forbidden.
 - Some assignment leaves just the reported shortfall, and none leaves less.
+- The requirements that go short keep both parts of the rule above.
 - The group can supply the reported number of sets, and not one more.
 
 Those are about the table that the search is given, which says how many units each item has and

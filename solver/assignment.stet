@@ -118,6 +118,21 @@ pub fn unfilled_places(lots: [Lot], needs: [Count], shares: [Share]) -> List<Cou
   unfilled
 }
 
+// Returns whether no requirement with unfilled places has a better right to a unit than its holder.
+pub fn has_rightful_holders(lots: [Lot], shares: [Share], unfilled: [Count]) -> Bool {
+  shares.all(share => lots[share.lot].may_go_to(share.requirement, unfilled))
+}
+
+fn Lot.may_go_to(self, holder: Int, unfilled: [Count]) -> Bool {
+  if @suits.has(holder) { return not has_short_before(@suits, holder, unfilled) }
+  not has_short_before(@suits, unfilled.size, unfilled)
+    and not has_short_before(@stands_in_for, holder, unfilled)
+}
+
+fn has_short_before(requirements: [Int], end: Int, unfilled: [Count]) -> Bool {
+  requirements.any(r => 0 <= r < end and unfilled[r] > 0)
+}
+
 fn Lot.fits_any(self, is_marked: [Bool]) -> Bool {
   claim result == any r in 0..is_marked.size { is_marked[r] and @fits(r) }
 

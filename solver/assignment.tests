@@ -25,3 +25,12 @@ test "scarce requirements are limited by their lots, and the others by their pla
   expect fill_limit(two_lots, [1, 5], [false, true]) == 3
   expect fill_limit(two_lots, [1, 5], [true, false]) == 8
 }
+
+test "a unit goes to a requirement that it suits, or else the earlier one, if the other is short" {
+  lots = [Lot { quantity: 1, suits: [1, 3], stands_in_for: [0, 2] }]
+  by_right = [1, 3, 0, 2]
+  holder = each(0..4)
+  short = each(0..4)
+  unfilled = List<Count>.filled_by(4, at => Int(at == by_right[short]))
+  expect has_rightful_holders(lots, [share(0, by_right[holder], 1)], unfilled) == (holder <= short)
+}

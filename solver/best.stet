@@ -2,8 +2,8 @@
 // here before anything relies on it, so the search can change without touching a proof.
 
 import ./assignment {
-  Count, Lot, Share, fill_limit, is_best, is_fair, is_most_sets, is_set_limit, makes_sets,
-  set_limit, total_units, unfilled_places, units_for,
+  Count, Lot, Share, fill_limit, has_rightful_holders, is_best, is_fair, is_most_sets, is_set_limit,
+  makes_sets, set_limit, total_units, unfilled_places, units_for,
 }
 import ./search
 
@@ -25,7 +25,23 @@ pub fn best_assignment(lots: [Lot], needs: [Count]) -> Assignment {
   claim result.unfilled.size == needs.size
     and every r in 0..needs.size { result.unfilled[r] == needs[r] - units_for(result.shares, r) }
 
-  search.Proposal { shares, is_scarce } = search.propose(lots, needs)
+  best = checked(lots, needs, search.propose_fair(lots, needs))
+  if not has_rightful_holders(lots, best.shares, best.unfilled) {
+    panic("the search left the wrong requirement short")
+  }
+
+  best
+}
+
+// Panics unless the proposal is valid, and fills the most places.
+fn checked(lots: [Lot], needs: [Count], take proposal: search.Proposal) -> Assignment {
+  claim is_best(lots, needs, result.shares)
+  claim result.shortfall == needs.sum() - total_units(result.shares)
+  claim result.shortfall == result.unfilled.sum()
+  claim result.unfilled.size == needs.size
+    and every r in 0..needs.size { result.unfilled[r] == needs[r] - units_for(result.shares, r) }
+
+  search.Proposal { shares, is_scarce } = take proposal
   unfilled = unfilled_places(lots, needs, shares) else panic("the search broke a rule")
   filled = shares.sum(share => share.units)
   if filled < fill_limit(lots, needs, is_scarce) { panic("the search stopped too soon") }
@@ -47,7 +63,8 @@ pub fn most_sets(lots: [Lot], needs: [Count]) -> Count? {
     invariant is_set_limit(lots, needs, sets)
     decreases sets
 
-    best = best_assignment(lots, List<Count>.filled_by(needs.size, at => needs[at] * sets))
+    all_needs = List<Count>.filled_by(needs.size, at => needs[at] * sets)
+    best = checked(lots, all_needs, search.propose(lots, all_needs))
     if best.shortfall == 0 {
       prove makes_sets(lots, needs, best.shares, sets)
       return sets

@@ -24,7 +24,17 @@ test "huge quantities are moved in one step" {
   expect best_assignment(lots, [many, many + 1]).unfilled == [0, 1]
 }
 
-// These are too large for a model, but `best_assignment` panics unless its answer is a best one.
+test "huge quantities go back to the requirements that they suit in one step" {
+  many = Int.max_value() / 4
+  lots = [
+    Lot { quantity: many, suits: [1], stands_in_for: [0] },
+    Lot { quantity: many, suits: [], stands_in_for: [1] },
+  ]
+  expect best_assignment(lots, [many, 2 * many - 1]).unfilled == [many - 1, 0]
+}
+
+// These are too large for a model, but `best_assignment` panics unless its answer is a best one,
+// and is fair.
 test "tight problems are solved, and the same places stay unfilled in any order" (seed: u64) {
   var rng = random.new(seed)
   needs = List<Count>.filled_by(1 + rng.below(30), _ => rng.below(9))

@@ -5,6 +5,8 @@
 // its loss from spare ones. This is a maximum flow by shortest augmenting paths, except that a path
 // runs from requirement to requirement, so one path moves the units of any number of lots.
 
+part search_fair
+
 import ./assignment { Count, Lot, Share }
 
 // An assignment, and the marks with which `fill_limit` should show that it's a best one.
@@ -13,43 +15,55 @@ pub data Proposal { shares: List<Share>, is_scarce: List<Bool> }
 // The units that a requirement has taken from a lot.
 type Holding { requirement: Int, units: Count }
 
-type Stock { spare: Count, holdings: List<Holding> = [] }
+// The price is the highest bid for the lot, and is 0 for as long as a unit is spare.
+type Stock { spare: Count, holdings: List<Holding> = [], price: Count = 0 }
 
 type Demand {
   unfilled: Count,
   // The lots that fit, in the order in which they're taken.
   candidates: List<Int> = [],
-  // How many of the first candidates have nothing spare. A unit never becomes spare again.
+  // How many of the first candidates suit it. The rest are substitutes.
+  suited: Size = 0,
+  // How many of the first candidates have nothing spare. No chain makes a unit spare again.
   used_up: Size = 0,
   // No chain from here leads to a spare unit, so later searches needn't look.
   is_scarce: Bool = false,
+  // What it would pay for a lot that suits it, once there's bidding.
+  bid: Count = 0,
 }
 
-type Search { stocks: List<Stock>, demands: List<Demand> }
+type Search { stocks: List<Stock>, demands: List<Demand>, is_bidding: Bool = false }
+
+// Fills the most places, with no care for which requirements go short.
+pub fn propose(lots: [Lot], needs: [Count]) -> Proposal {
+  search = Search.run(lots, needs)
+  Proposal { shares: search.shares(), is_scarce: search.scarce_marks() }
+}
 
 // Requirements are filled in order, first without substitutes and then with them, and one that
-// gives up a unit always gets another. So which places stay unfilled depends on the order of the
-// requirements, and not on that of the lots.
-pub fn propose(lots: [Lot], needs: [Count]) -> Proposal {
+// gives up a unit always gets another. So substitutes are only used if they fill more places.
+fn Search.run(lots: [Lot], needs: [Count]) -> Search {
   var search = Search {
     stocks: lots.map(lot => Stock { spare: lot.quantity }),
     demands: needs.map(need => Demand { unfilled: need }),
   }
 
   for at, lot in lots { search.offer(at, lot.suits) }
+  for edit demand in search.demands { demand.suited = demand.candidates.size }
   search.fill_all()
   for at, lot in lots { search.offer(at, lot.stands_in_for) }
   search.fill_all()
-
-  Proposal { shares: search.shares(), is_scarce: search.demands.map(demand => demand.is_scarce) }
+  search
 }
+
+fn Search.scarce_marks(self) -> List<Bool> { @demands.map(demand => demand.is_scarce) }
 
 fn Search.offer(edit self, lot: Int, requirements: [Int]) {
   for requirement in requirements { @demands[requirement].candidates.push(lot) }
 }
 
 fn Search.fill_all(edit self) {
-  // Lots that were offered since the last round may have opened new chains.
+  // Offers or higher bids since the last round may have opened new chains.
   for edit demand in @demands { demand.is_scarce = false }
   for requirement in 0..@demands.size { @fill(requirement) }
 }
@@ -76,6 +90,7 @@ fn Search.find_chain(edit self, start: Int) -> List<Int>? {
   queue.push_back(start)
   while queue.pop_front() is some(taker) {
     for at in 0..@demands[taker].candidates.size {
+      if @is_priced_out(taker, at) { continue }
       lot = @demands[taker].candidates[at]
       for holding in 0..@stocks[lot].holdings.size {
         giver = @stocks[lot].holdings[holding].requirement
@@ -98,11 +113,14 @@ fn chain_to(last: Int, takers: Map<Int, Int?>) -> List<Int> {
   chain
 }
 
-// Returns the first lot that fits the requirement and has a spare unit.
+// Returns the first lot that fits the requirement and has a spare unit, unless it bids too little.
 fn Search.next_spare(edit self, requirement: Int) -> Int? {
   edit demand = @demands[requirement]
   while demand.candidates.get(demand.used_up) is some(lot) {
-    if @stocks[lot].spare > 0 { return lot }
+    if @stocks[lot].spare > 0 {
+      return if @is_priced_out(requirement, demand.used_up) { none } else { lot }
+    }
+
     demand.used_up += 1
   }
 
@@ -123,10 +141,11 @@ fn Search.take_spare(edit self, requirement: Int, wanted: Count) -> Count {
   wanted - left
 }
 
-// Returns how many of the giver's units fit the taker, counting no further than `wanted`.
+// Returns how many of the giver's units the taker may take, counting no further than `wanted`.
 fn Search.movable(self, giver: Int, taker: Int, wanted: Count) -> Count {
   var left = wanted
-  for lot in @demands[taker].candidates {
+  for at, lot in @demands[taker].candidates {
+    if @is_priced_out(taker, at) { continue }
     left -= min(left, @stocks[lot].held_by(giver))
     if left == 0 { break }
   }
@@ -137,7 +156,8 @@ fn Search.movable(self, giver: Int, taker: Int, wanted: Count) -> Count {
 // Moves units from the giver to the taker. There have to be that many that are `movable`.
 fn Search.move(edit self, giver: Int, taker: Int, count: Count) {
   var left = count
-  for lot in @demands[taker].candidates {
+  for at, lot in @demands[taker].candidates {
+    if @is_priced_out(taker, at) { continue }
     edit stock = @stocks[lot]
     units = stock.release(giver, left)
     if units > 0 { stock.hold(taker, units) }

@@ -1,0 +1,117 @@
+// Decides which requirements go short, by sharing out again the units that they compete for.
+//
+// Of the ways to place all those units, it finds one with the fewest substitutes, and of those, the
+// one that most favors the earlier requirements. That's fair, since handing a unit to a requirement
+// with a better right to it would improve on one or the other. It also leaves no choice of which
+// places stay unfilled, so the order of the lots can't matter.
+//
+// The chains that add the fewest substitutes have to go first, and bids pick those out (the
+// Hungarian method). A requirement bids one less for a substitute than for a lot that suits it, and
+// only a lot's highest bidders may take or hold its units. When no chain is open, the bids rise.
+
+part of search
+
+// Fills the most places, and leaves the right requirements short.
+pub fn propose_fair(lots: [Lot], needs: [Count]) -> Proposal {
+  var search = Search.run(lots, needs)
+  is_scarce = search.scarce_marks()
+
+  // Without substitutes, filling the requirements in order has already favored the earlier ones.
+  if is_scarce.has(true) and search.uses_substitutes(lots) {
+    search.release_scarce()
+    search.is_bidding = true
+    search.fill_all()
+    while search.reach() is some(reach) {
+      search.raise_bids(reach)
+      search.fill_all()
+    }
+  }
+
+  Proposal { shares: search.shares(), is_scarce }
+}
+
+fn Search.uses_substitutes(self, lots: [Lot]) -> Bool {
+  for lot, stock in @stocks {
+    if stock.holdings.any(holding => lots[lot].stands_in_for.has(holding.requirement)) {
+      return true
+    }
+  }
+
+  false
+}
+
+// Takes back all that the scarce requirements hold. That's every unit that fits any of them, so
+// sharing those out again can't disturb the other requirements.
+fn Search.release_scarce(edit self) {
+  for requirement in 0..@demands.size {
+    edit demand = @demands[requirement]
+    if not demand.is_scarce { continue }
+    demand.used_up = 0
+    for lot in demand.candidates {
+      edit stock = @stocks[lot]
+      units = stock.release(requirement, stock.held_by(requirement))
+      stock.spare += units
+      demand.unfilled += units
+    }
+  }
+}
+
+// Here and below, `at` is an index into the requirement's candidates.
+fn Demand.bid_for(self, at: Int) -> Int { @bid - Int(at >= @suited) }
+
+// Returns how far a requirement's bid is below a lot's price.
+fn Search.gap(self, requirement: Int, at: Int) -> Count {
+  demand = @demands[requirement]
+  @stocks[demand.candidates[at]].price - demand.bid_for(at)
+}
+
+fn Search.is_priced_out(self, requirement: Int, at: Int) -> Bool {
+  @is_bidding and @gap(requirement, at) > 0
+}
+
+// How far the bids of the requirements that are short have to rise, to open a chain from one of
+// them to a spare unit, and to each requirement that's nearer than that.
+type Reach { spare: Int, requirements: List<Int> }
+
+const out_of_reach = Int.max_value()
+
+// Returns none if no rise would fill another place. This is Dijkstra's algorithm, over the gaps.
+fn Search.reach(self) -> Reach? {
+  var reach = Reach { spare: out_of_reach, requirements: List.filled(@demands.size, out_of_reach) }
+  var queue = Heap<(Int, Int)>()
+  for requirement, demand in @demands {
+    if demand.unfilled == 0 { continue }
+    reach.requirements[requirement] = 0
+    queue.push((0, requirement), is_nearer)
+  }
+
+  while queue.pop(is_nearer) is some((rise, taker)) and rise < reach.spare {
+    if rise > reach.requirements[taker] { continue }
+    for at, lot in @demands[taker].candidates {
+      further = rise + @gap(taker, at)
+      if @stocks[lot].spare > 0 { reach.spare = min(reach.spare, further) }
+      for holding in @stocks[lot].holdings {
+        if further >= reach.requirements[holding.requirement] { continue }
+        reach.requirements[holding.requirement] = further
+        queue.push((further, holding.requirement), is_nearer)
+      }
+    }
+  }
+
+  if reach.spare == out_of_reach { none } else { reach }
+}
+
+fn is_nearer(a: (Int, Int), b: (Int, Int)) -> Bool { a < b }
+
+// Opens the nearest chains. Once a requirement is reached, its bid rises along with those of the
+// ones that are short, so it stays a highest bidder for the units that it holds.
+fn Search.raise_bids(edit self, reach: Reach) {
+  for requirement, rise in reach.requirements {
+    if rise >= reach.spare { continue }
+    edit demand = @demands[requirement]
+    demand.bid += reach.spare - rise
+    for at, lot in demand.candidates {
+      @stocks[lot].price = max(@stocks[lot].price, demand.bid_for(at))
+    }
+  }
+}
