@@ -86,8 +86,8 @@ these properties:
 - The requirements that go short keep both parts of the rule above.
 - The group can supply the reported number of sets, and not one more.
 
-Those are about the table that the search is given, which says how many units each item has and
-which requirements accept it.
+Those are about the table that the search is given, which says how many units each item has,
+which requirements accept it, and which of those only take it as a substitute.
 
 **Proved,** for calls that return a report:
 - Without reuse, that table has each of a group's usable items once, with its quantity, and agrees

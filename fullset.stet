@@ -244,10 +244,14 @@ fn Checklist.group(self, items: [Item], members: [Int]) -> Group fails InputErro
 fn Checklist.lot(self, item: Item, quantity: Count) -> Lot {
   claim result.quantity == quantity
   claim every r, requirement in @requirements { result.fits(r) == requirement.accepts(item) }
+  claim every r, requirement in @requirements { result.suits.has(r) == requirement.prefers(item) }
 
   var lot = Lot { quantity, suits: [] }
   for at, requirement in @requirements {
     invariant every r, other in @requirements { lot.fits(r) == (r < at and other.accepts(item)) }
+    invariant every r, other in @requirements {
+      lot.suits.has(r) == (r < at and other.prefers(item))
+    }
 
     if requirement.test(item) {
       lot.suits.push(at)
@@ -296,15 +300,19 @@ spec fn Requirement.accepts(self, item: Item) -> Bool {
   @test(item) or passes_any(@substitutes, item)
 }
 
+spec fn Requirement.prefers(self, item: Item) -> Bool { @test(item) }
+
 spec fn Checklist.forbids(self, item: Item) -> Bool { passes_any(@forbidden, item) }
 
-// Each lot has its item's quantity, and fits exactly the requirements that accept that item.
+// Each lot has its item's quantity, fits exactly the requirements that accept that item, and suits
+// exactly those whose own test it passes.
 spec fn Checklist.describes(self, group: Group, items: [Item]) -> Bool {
   group.lots.size == group.sources.size and every l, source in group.sources {
     0 <= source < items.size
       and group.lots[l].quantity == @quantity(items[source])
       and every r, requirement in @requirements {
         group.lots[l].fits(r) == requirement.accepts(items[source])
+          and group.lots[l].suits.has(r) == requirement.prefers(items[source])
       }
   }
 }
