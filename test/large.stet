@@ -1,6 +1,6 @@
 // Checks large inputs whose answers are known, and prints how long each took.
 
-import fullset { Checklist, Report, Requirement, check_groups }
+import fullset { Checklist, Lack, Report, Requirement, check_groups }
 import random
 
 data Item { group: Int, tags: List<Int> }
@@ -16,6 +16,35 @@ fn run(title: Str, items: [Item], tag_count: Int, count: Int, is_right: fn(Repor
     count,
   })
 
+  run_requirements(title, items, requirements, is_right)
+}
+
+// Each requirement asks for `count` of one size, and takes the next size up. The group has one
+// fewer than that of each size but the smallest, which it lacks. So each requirement has to make up
+// its number from the next size, by ever longer chains, until only the first one is short.
+fn run_sizes(title: Str, size_count: Int, count: Int) {
+  var rng = random.new(1)
+  var items =
+    List.filled_by(size_count * (count - 1), at => Item { group: 0, tags: [1 + at % size_count] })
+  rng.shuffle(edit items)
+  requirements = List.filled_by(size_count, size => Requirement<Item> {
+    name: "{size}",
+    test: has_tag(_, size),
+    count,
+    substitutes: [has_tag(_, size + 1)],
+  })
+
+  run_requirements(title, items, requirements, report => {
+    report.near_misses[0].lacks == [Lack { requirement: 0, name: "0", count: size_count }]
+  })
+}
+
+fn run_requirements(
+  title: Str,
+  items: [Item],
+  take requirements: List<Requirement<Item>>,
+  is_right: fn(Report<Int>) -> Bool,
+) {
   start = Clock.monotonic()
   report = check_groups(items, item => item.group, Checklist { requirements })
   Console.print("{title}: {Clock.monotonic() - start}")
@@ -85,4 +114,7 @@ fn main() {
   graded =
     List.filled_by(10_000, at => Item { group: 0, tags: List.filled_by(500 - at / 20, tag => tag) })
   run("500 grades", graded, 500, 20, report => has_sets(report, 1))
+
+  run_sizes("a near miss of a million items in 20 sizes", 20, 50_001)
+  run_sizes("a near miss of 90,000 items in 300 sizes", 300, 301)
 }
