@@ -120,7 +120,8 @@ pub fn unfilled_places(lots: [Lot], needs: [Count], shares: [Share]) -> List<Cou
 
 // Returns whether no requirement with unfilled places has a better right to a unit than its holder.
 pub fn has_rightful_holders(lots: [Lot], shares: [Share], unfilled: [Count]) -> Bool {
-  shares.all(share => lots[share.lot].may_go_to(share.requirement, unfilled))
+  unfilled.all(places => places == 0)
+    or shares.all(share => lots[share.lot].may_go_to(share.requirement, unfilled))
 }
 
 fn Lot.may_go_to(self, holder: Int, unfilled: [Count]) -> Bool {

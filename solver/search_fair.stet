@@ -32,9 +32,7 @@ pub fn propose_fair(lots: [Lot], needs: [Count]) -> Proposal {
 
 fn Search.uses_substitutes(self, lots: [Lot]) -> Bool {
   for lot, stock in @stocks {
-    if stock.holdings.any(holding => lots[lot].stands_in_for.has(holding.requirement)) {
-      return true
-    }
+    if lots[lot].stands_in_for.any(requirement => stock.held_by(requirement) > 0) { return true }
   }
 
   false
