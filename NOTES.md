@@ -1,14 +1,7 @@
 # Notes
 
 ## Open questions about the spec
-- **What is a forbidden extra?** We take it to be an item that a group mustn't hold at all. One
-  such item keeps its group from qualifying, even if a requirement would accept it, and it fills no
-  place. The other reading, that an item is only at fault when it's left over, isn't offered.
-- **How far does reuse go?** We let an item count toward several requirements, but only once toward
-  each. So one person can be both the welder and the driver, but can't be two welders. Each
-  requirement is then counted by itself, so an item may also serve two requirements in different sets.
-- **Whose are the quantities?** A requirement has a count, as the spec says. We also let an item
-  stand for several identical units, as a row of stock does. Each unit then counts as an item.
+None.
 
 ## Rules that must always hold
 1. Nothing of mine is promised twice: no item fills two places unless I allow reuse, and it only
@@ -16,12 +9,19 @@
 2. A group that could meet my requirements is never turned away, whatever order its items are in.
 3. A group that qualifies really has everything, and holds nothing that I forbade.
 4. I'm never told to get more than I need: a shortfall is the fewest places that must stay unfilled.
-5. A group can supply as many complete sets as I'm told, and not one more.
+5. A group can supply as many complete sets as I'm told, and not one more. With reuse, they're
+   counted for each requirement by itself, so one item may serve in two sets.
 6. Every group is reported exactly once, and no near miss comes after one that lacks more.
 7. I'm never told to get the wrong thing. Without reuse, a requirement that goes short loses no item
    that passes its own test to another's substitute, and no item to a later requirement that takes
    it on the same terms.
 8. What a group lacks never depends on the order of its items.
+9. One forbidden item keeps its group from qualifying, even if a requirement would accept it, and it
+   fills no place.
+10. With reuse, an item may count toward several requirements, but only once toward each. One person
+    can be both the welder and the driver, but can't be two welders.
+11. A requirement has a count, and an item may stand for several identical units, as a row of stock
+    does. Each unit counts as an item.
 
 ## Other rules that a user would notice
 - A group exists only if some item has its key, so an empty list gives an empty report.

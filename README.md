@@ -57,7 +57,7 @@ the item goes. [demo/main.stet](demo/main.stet) adds stock levels, substitutes a
 |-|-|
 | `report.qualifying` | The groups that have everything, in the order in which their keys first appear. |
 | `report.near_misses` | All the others: smallest shortfall first, then fewest forbidden items, then in that same order. |
-| `group.sets` | How many complete sets the group could supply at once, or none if a set has no places. |
+| `group.sets` | How many complete sets the group could supply at once, or none if a set has no places. With reuse, see the limit below. |
 | `miss.shortfall` | The fewest places that must stay unfilled. It's 0 if forbidden items are the only fault. |
 | `miss.lacks` | Those places, by requirement. The rule below says which go short, and the order of the items never changes that. |
 | `miss.forbidden` | The indexes of the forbidden items in your list. |
@@ -69,11 +69,17 @@ the later one. So without reuse, when a requirement goes short:
 - No item that it accepts is placed with a later requirement on the same terms: both by their own
   tests, or both as a substitute.
 
+**A limit:** with reuse, sets are counted for each requirement by itself, so one item may serve in
+two sets. Three people who each hold a different two of three needed skills count as two sets,
+though they can't form two separate crews.
+
 `check_groups` fails with an `InputError` if a count or a quantity is negative, or if the counts or
 a group's quantities add up to more than an Int can hold.
 
 Each item is tried against each requirement. On one core, a million items and 20 requirements take
 about a second and 350 MB, in one group that needs much rearranging. Large quantities cost nothing extra.
+A near miss of that size can take about five seconds if it has long chains of substitutes, in which
+each requirement takes the next one's own items.
 
 ## What's proved, checked and tested
 
@@ -83,7 +89,8 @@ these properties:
 - No item fills two places without reuse, or a place whose requirement doesn't accept it.
 - A group qualifies exactly when a valid assignment fills every place and it holds nothing forbidden.
 - Some assignment leaves just the reported shortfall, and none leaves less.
-- The requirements that go short keep both parts of the rule above.
+- In the assignment chosen for a near miss, the requirements that go short keep both parts of the
+  rule above.
 - The group can supply the reported number of sets, and not one more.
 
 Those are about the table that the search is given, which says how many units each item has,

@@ -42,6 +42,7 @@ pub data Lack { requirement: Int, name: Text, count: Int }
 pub data Qualified<K> {
   key: K,
   // How many complete sets it could supply at once. This is none if a set has no places to fill.
+  // With reuse, they're counted for each requirement by itself, so one item may serve in two sets.
   sets: Int?,
   // One complete set.
   placements: List<Placement>,

@@ -226,6 +226,12 @@ test "even with reuse, one person can't be two welders" {
   expect check_crews([person("a", "weld")], checklist).near_misses[0].shortfall == 1
 }
 
+test "with reuse, one person may serve in two sets" {
+  requirements = [skilled("weld"), skilled("drive"), skilled("cook")]
+  people = ["weld drive", "drive cook", "cook weld"].map(skills => person("a", skills))
+  expect check_crews(people, Checklist { requirements, allows_reuse: true }).qualifying[0].sets == 2
+}
+
 data Cell { owner: Str, value: Str }
 
 fn has_value(cell: Cell, value: Str) -> Bool { cell.value == value }
