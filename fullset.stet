@@ -219,6 +219,7 @@ fn Checklist.group(self, items: [Item], members: [Int]) -> Group fails InputErro
 
   var group = Group {}
   for done, at in members {
+    // The claims hold of the members so far.
     invariant group.forbidden
       == members[..done].filter(i => @forbids(items[i]) and @quantity(items[i]) > 0)
     invariant if not @allows_reuse {

@@ -164,6 +164,7 @@ pub fn fill_limit(lots: [Lot], needs: [Count], is_scarce: [Bool]) -> i128 {
 
   var limit = supply_for(lots, is_scarce)
   for at, need in needs {
+    // This is the sum that `within_limit` is about.
     invariant limit == scarce_supply(lots, is_scarce, lots.size) + other_needs(needs, is_scarce, at)
 
     if not is_scarce[at] { limit += need }

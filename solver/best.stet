@@ -60,6 +60,7 @@ pub fn most_sets(lots: [Lot], needs: [Count]) -> Count? {
 
   var sets = try set_limit(lots, needs, List.filled(needs.size, true))
   loop {
+    // No more sets are possible, so the first try that succeeds is the most.
     invariant is_set_limit(lots, needs, sets)
     decreases sets
 
