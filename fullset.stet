@@ -2,6 +2,8 @@
 
 pub module
 
+part fullset_rules, fullset_proofs
+
 import ./solver/assignment { Count, Lot, Share, can_leave_unfilled, is_most_sets, is_shortfall }
 import ./solver/best { Assignment, best_assignment, most_sets }
 
@@ -255,6 +257,7 @@ fn Checklist.lot(self, item: Item, quantity: Count) -> Lot {
       lot.suits.has(r) == (r < at and other.prefers(item))
     }
 
+    prove requirement.prefers(item) == requirement.test(item)
     if requirement.test(item) {
       lot.suits.push(at)
     } else if passes_any(requirement.substitutes, item) {
@@ -265,10 +268,13 @@ fn Checklist.lot(self, item: Item, quantity: Count) -> Lot {
   lot
 }
 
-// The claims rely on this, and it has none of its own, since the prover can follow a search through
-// stored functions for only some of them. It is a loop because `any` would lose their proofs.
 fn passes_any<Item>(tests: [fn(Item) -> Bool], item: Item) -> Bool {
-  for test in tests {
+  claim result == passes_one_of(tests, item)
+
+  for at, test in tests {
+    invariant every i in 0..at { not passes(tests, i, item) }
+
+    prove passes(tests, at, item) == test(item) by { unfold passes(tests, at, item) }
     if test(item) { return true }
   }
 
@@ -294,27 +300,4 @@ fn Checklist.lacks(self, best: Assignment) -> List<Lack> {
   }
 
   lacks
-}
-
-// The claims above are written in terms of these definitions, which are never compiled.
-
-spec fn Requirement.accepts(self, item: Item) -> Bool {
-  @test(item) or passes_any(@substitutes, item)
-}
-
-spec fn Requirement.prefers(self, item: Item) -> Bool { @test(item) }
-
-spec fn Checklist.forbids(self, item: Item) -> Bool { passes_any(@forbidden, item) }
-
-// Each lot has its item's quantity, fits exactly the requirements that accept that item, and suits
-// exactly those whose own test it passes.
-spec fn Checklist.describes(self, group: Group, items: [Item]) -> Bool {
-  group.lots.size == group.sources.size and every l, source in group.sources {
-    0 <= source < items.size
-      and group.lots[l].quantity == @quantity(items[source])
-      and every r, requirement in @requirements {
-        group.lots[l].fits(r) == requirement.accepts(items[source])
-          and group.lots[l].suits.has(r) == requirement.prefers(items[source])
-      }
-  }
 }
