@@ -112,6 +112,7 @@ pub fn check_groups<Item, K: Key + Copy>(
   var groups = Map<K, List<Int>>()
   for at, item in items {
     invariant every earlier in items[..at] { groups.has(key(earlier)) }
+    invariant every _, members in groups { are_members(items[..at], members) }
 
     groups.get_or_insert(key(item), []).push(at)
   }
@@ -210,52 +211,92 @@ fn Checklist.needs(self) -> List<Count> fails InputError {
 // Gathers the items whose indexes are in `members`.
 fn Checklist.group(self, items: [Item], members: [Int]) -> Group fails InputError {
   require members.all(at => 0 <= at < items.size)
+  proved require is_rising(members)
   claim if succeeds {
-    result.forbidden == members.filter(at => @forbids(items[at]) and @quantity(items[at]) > 0)
+    result.forbidden == members.filter(at => @forbids(items[at]) and @units(items[at]) > 0)
   }
 
+  claim if succeeds { @describes(result, items, members) }
   claim if succeeds and not @allows_reuse {
-    result.sources == members.filter(at => not @forbids(items[at]) and @quantity(items[at]) > 0)
-      and @describes(result, items)
+    result.sources == members.filter(at => @can_use(items[at]))
   }
 
   var group = Group {}
   for done, at in members {
     // The claims hold of the members so far.
     invariant group.forbidden
-      == members[..done].filter(i => @forbids(items[i]) and @quantity(items[i]) > 0)
-    invariant if not @allows_reuse {
-      group.sources
-          == members[..done].filter(i => not @forbids(items[i]) and @quantity(items[i]) > 0)
-        and @describes(group, items)
-    }
+      == members[..done].filter(i => @forbids(items[i]) and @units(items[i]) > 0)
+    invariant @describes(group, items, members[..done])
+    invariant @allows_reuse or group.sources == members[..done].filter(i => @can_use(items[i]))
 
-    item = items[at]
-    quantity = Count.of(@quantity(item)) else fail :negative_quantity(at)
-    if quantity == 0 { continue }
-    if passes_any(@forbidden, item) {
-      group.forbidden.push(at)
-    } else if @allows_reuse {
-      for lot in copies_for_reuse(@lot(item, quantity)) { group.add(at, lot) }
-    } else {
-      group.add(at, @lot(item, quantity))
-    }
+    spec before = group
+    @gather(edit group, at, items[at])
+    proof describes_one_more(
+      self,
+      items,
+      members,
+      done,
+      before,
+      group.lots[before.lots.size..],
+      group,
+    )
   }
 
   group
 }
 
+// Adds the item whose index is `at`.
+fn Checklist.gather(self, edit group: Group, at: Int, item: Item) fails InputError {
+  claim if succeeds {
+    group.forbidden
+      == if @forbids(item) and @units(item) > 0 {
+        old group.forbidden + [at]
+      } else {
+        old group.forbidden
+      }
+  }
+
+  claim if succeeds {
+    group.lots.size >= old group.lots.size
+      and group.has_gained(old group, at, group.lots[old group.lots.size..])
+      and @are_lots_of(group.lots[old group.lots.size..], item)
+  }
+
+  prove @units(item) == @quantity(item)
+  quantity = Count.of(@quantity(item)) else fail :negative_quantity(at)
+  if quantity == 0 { return }
+  if passes_any(@forbidden, item) {
+    group.forbidden.push(at)
+    return
+  }
+
+  lot = @lot(item, quantity)
+  if @allows_reuse {
+    copies = copies_for_reuse(lot)
+    spec all = copies
+    proof copies_are_lots(self, item, lot, copies)
+    for done, own in take copies {
+      invariant group.has_gained(old group, at, all[..done])
+
+      group.add(at, own)
+    }
+
+    prove group.lots[old group.lots.size..] == all
+  } else {
+    spec only = lot
+    prove @is_lot_of(lot, item)
+    group.add(at, lot)
+    prove group.lots[old group.lots.size..] == [only]
+  }
+}
+
 fn Checklist.lot(self, item: Item, quantity: Count) -> Lot {
   claim result.quantity == quantity
-  claim every r, requirement in @requirements { result.fits(r) == requirement.accepts(item) }
-  claim every r, requirement in @requirements { result.suits.has(r) == requirement.prefers(item) }
+  claim @lists_terms(result, item, @requirements.size)
 
   var lot = Lot { quantity, suits: [] }
   for at, requirement in @requirements {
-    invariant every r, other in @requirements { lot.fits(r) == (r < at and other.accepts(item)) }
-    invariant every r, other in @requirements {
-      lot.suits.has(r) == (r < at and other.prefers(item))
-    }
+    invariant @lists_terms(lot, item, at)
 
     prove requirement.prefers(item) == requirement.test(item)
     if requirement.test(item) {
@@ -283,6 +324,8 @@ fn passes_any<Item>(tests: [fn(Item) -> Bool], item: Item) -> Bool {
 
 // Gives each requirement its own copy of a lot, so that they don't compete for it.
 fn copies_for_reuse(lot: Lot) -> List<Lot> {
+  claim are_copies(result, lot)
+
   lot.suits.map(requirement => Lot { quantity: lot.quantity, suits: [requirement] })
     + lot.stands_in_for.map(requirement => Lot {
       quantity: lot.quantity,

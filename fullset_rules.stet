@@ -28,3 +28,22 @@ spec fn Requirement.accepts(self, item: Item) -> Bool {
 }
 
 spec fn Checklist.forbids(self, item: Item) -> Bool { passes_one_of(@forbidden, item) }
+
+spec fn Checklist.units(self, item: Item) -> Int {
+  opaque
+
+  @quantity(item)
+}
+
+spec fn Checklist.can_use(self, item: Item) -> Bool { @units(item) > 0 and not @forbids(item) }
+
+// `members` has a group's items, as indexes into `items`.
+spec fn are_members<Item>(items: [Item], members: [Int]) -> Bool {
+  (every at in members { 0 <= at < items.size }) and is_rising(members)
+}
+
+spec fn is_rising(numbers: [Int]) -> Bool {
+  every j in 0..numbers.size {
+    every i in 0..j { numbers[i] < numbers[j] }
+  }
+}
