@@ -2,9 +2,12 @@
 
 pub module
 
-part fullset_rules, fullset_proofs
+part fullset_rules, fullset_proofs, fullset_verdicts
 
-import ./solver/assignment { Count, Lot, Share, can_leave_unfilled, is_most_sets, is_shortfall }
+import ./solver/assignment {
+  Count, Lot, Share, is_best, is_fair, is_in_stock, is_most_sets, is_valid, makes_sets, total_units,
+  units_for, units_from,
+}
 import ./solver/best { Assignment, best_assignment, most_sets }
 
 // Asks for `count` items that pass `test`. Each of those is one place to fill.
@@ -124,7 +127,7 @@ pub fn check_groups<Item, K: Key + Copy>(
         == Int(not _rest.has(k))
     }
 
-    match checklist.judge(group_key, checklist.group(items, members), needs) {
+    match checklist.judge(group_key, items, members, needs) {
       :qualified(group) => qualifying.push(group)
       :near_miss(miss) => near_misses.push(miss)
     }
@@ -137,33 +140,50 @@ pub fn check_groups<Item, K: Key + Copy>(
 type Verdict<K> = qualified(Qualified<K>) | near_miss(NearMiss<K>)
 
 // Decides whether one group qualifies.
-fn Checklist.judge<Item, K: Copy>(self, take key: K, group: Group, needs: [Count]) -> Verdict<K> {
-  spec lots = group.lots
-  claim (result is :qualified(_))
-    == (group.forbidden.is_empty() and can_leave_unfilled(lots, needs, 0))
-  claim if result is :qualified(found) {
-    identical(found.key, key)
-      and if found.sets is some(sets) {
-        is_most_sets(lots, needs, sets)
-      } else {
-        every need in needs { need == 0 }
-      }
+fn Checklist.judge<Item, K: Copy>(
+  self,
+  take key: K,
+  items: [Item],
+  members: [Int],
+  needs: [Count],
+) -> Verdict<K> fails InputError {
+  proved require are_members(items, members), @has_needs(needs)
+  claim if succeeds {
+    match result {
+      :qualified(found) => identical(found.key, key) and @has_everything(items, members, found)
+      :near_miss(miss) => identical(miss.key, key) and @falls_short(items, members, miss)
+    }
   }
 
-  claim if result is :near_miss(miss) {
-    identical(miss.key, key) and is_shortfall(lots, needs, miss.shortfall)
-  }
-
+  group = @group(items, members)
   best = best_assignment(group.lots, needs)
   placements = best.shares.map(share => group.placement(share))
+  prove group.sources.size == group.lots.size
+  proof as_placements(self, items, members, group, best.shares, placements)
+  prove every r, count in best.unfilled { count == @unfilled(placements, r) }
   if best.shortfall == 0 and group.forbidden.is_empty() {
-    return :qualified(Qualified { key, sets: most_sets(group.lots, needs), placements })
+    sets = most_sets(group.lots, needs)
+    proof if sets is some(count) {
+      most_sets_are_counted(self, items, members, group, needs, count)
+    }
+
+    prove every count in best.unfilled { count == 0 }
+    return :qualified(Qualified { key, sets, placements })
   }
 
+  proof best_fills_most(self, items, members, group, needs, best.shares, placements)
+  proof if not @allows_reuse {
+    fair_shares_are_fair(self, items, members, group, needs, best.shares, placements)
+  }
+
+  prove needs == @requirements.map(requirement => requirement.count)
+  prove needs.sum() == @requirements.sum(requirement => requirement.count)
+  lacks = @lacks(best)
+  prove @lists_lacks(placements, lacks)
   :near_miss(NearMiss {
     key,
     shortfall: best.shortfall,
-    lacks: @lacks(best),
+    lacks,
     placements,
     forbidden: group.forbidden,
   })
@@ -194,9 +214,7 @@ fn Group.placement(self, share: Share) -> Placement {
 
 // Returns the number of places of each requirement.
 fn Checklist.needs(self) -> List<Count> fails InputError {
-  claim if succeeds {
-    result.size == @requirements.size and every r, need in result { need == @requirements[r].count }
-  }
+  claim if succeeds { @has_needs(result) }
 
   var needs = List<Count>(), total = 0
   for requirement in @requirements {
@@ -212,10 +230,7 @@ fn Checklist.needs(self) -> List<Count> fails InputError {
 fn Checklist.group(self, items: [Item], members: [Int]) -> Group fails InputError {
   require members.all(at => 0 <= at < items.size)
   proved require is_rising(members)
-  claim if succeeds {
-    result.forbidden == members.filter(at => @forbids(items[at]) and @units(items[at]) > 0)
-  }
-
+  claim if succeeds { result.forbidden == @forbidden_among(items, members) }
   claim if succeeds { @describes(result, items, members) }
   claim if succeeds and not @allows_reuse {
     result.sources == members.filter(at => @can_use(items[at]))
@@ -224,8 +239,7 @@ fn Checklist.group(self, items: [Item], members: [Int]) -> Group fails InputErro
   var group = Group {}
   for done, at in members {
     // The claims hold of the members so far.
-    invariant group.forbidden
-      == members[..done].filter(i => @forbids(items[i]) and @units(items[i]) > 0)
+    invariant group.forbidden == @forbidden_among(items, members[..done])
     invariant @describes(group, items, members[..done])
     invariant @allows_reuse or group.sources == members[..done].filter(i => @can_use(items[i]))
 
@@ -335,8 +349,12 @@ fn copies_for_reuse(lot: Lot) -> List<Lot> {
 }
 
 fn Checklist.lacks(self, best: Assignment) -> List<Lack> {
+  claim @names_lacks(result, best.unfilled, best.unfilled.size)
+
   var lacks = List<Lack>()
   for requirement, count in best.unfilled {
+    invariant @names_lacks(lacks, best.unfilled, requirement)
+
     if count > 0 {
       lacks.push(Lack { requirement, name: @requirements[requirement].name, count })
     }

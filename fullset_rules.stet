@@ -47,3 +47,161 @@ spec fn is_rising(numbers: [Int]) -> Bool {
     every i in 0..j { numbers[i] < numbers[j] }
   }
 }
+
+spec fn filled(placements: [Placement], requirement: Int) -> Int {
+  placements.sum(placement => if placement.requirement == requirement {
+    placement.count
+  } else {
+    0
+  })
+}
+
+spec fn total_filled(placements: [Placement]) -> Int {
+  placements.sum(placement => placement.count)
+}
+
+// How many of an item's units are spoken for, as far as one requirement is concerned. With reuse,
+// what the other requirements have doesn't count.
+spec fn Checklist.used(self, placements: [Placement], item: Int, requirement: Int) -> Int {
+  placements.sum(placement => {
+    competes = placement.requirement == requirement or not @allows_reuse
+    if placement.item == item and competes { placement.count } else { 0 }
+  })
+}
+
+// Only the group's own usable items are placed, only where they're accepted, and no unit twice.
+spec fn Checklist.can_place(self, items: [Item], members: [Int], placements: [Placement]) -> Bool {
+  opaque
+
+  every placement in placements {
+    members.has(placement.item)
+      and 0 <= placement.item < items.size
+      and 0 <= placement.requirement < @requirements.size
+      and placement.count >= 0
+      and @can_use(items[placement.item])
+      and @requirements[placement.requirement].accepts(items[placement.item])
+      and @used(placements, placement.item, placement.requirement) <= @units(items[placement.item])
+  }
+}
+
+// The group can make these placements, and they fill no place twice.
+spec fn Checklist.allows(self, items: [Item], members: [Int], placements: [Placement]) -> Bool {
+  @can_place(items, members, placements)
+    and every r, requirement in @requirements { filled(placements, r) <= requirement.count }
+}
+
+// The group can make these placements, and they meet each requirement this many times.
+spec fn Checklist.supplies(
+  self,
+  items: [Item],
+  members: [Int],
+  placements: [Placement],
+  sets: Int,
+) -> Bool {
+  @can_place(items, members, placements)
+    and every r, requirement in @requirements { filled(placements, r) >= sets * requirement.count }
+}
+
+// The group can supply this many sets, and not one more.
+spec fn Checklist.counts_sets(self, items: [Item], members: [Int], sets: Int) -> Bool {
+  opaque
+
+  (any placements: List<Placement> { @supplies(items, members, placements, sets) })
+    and every placements: List<Placement> { not @supplies(items, members, placements, sets + 1) }
+}
+
+// The placements are allowed, and no others that are allowed fill more places.
+spec fn Checklist.fills_most(self, items: [Item], members: [Int], placements: [Placement]) -> Bool {
+  opaque
+
+  @allows(items, members, placements) and every other: List<Placement> {
+    if @allows(items, members, other) { total_filled(other) <= total_filled(placements) }
+  }
+}
+
+// A placement is marked as a substitute exactly if its item fails the requirement's own test.
+spec fn Checklist.marks_substitutes(self, items: [Item], placements: [Placement]) -> Bool {
+  opaque
+
+  every placement in placements {
+    items.get(placement.item) is some(item)
+      and @requirements.get(placement.requirement) is some(requirement)
+      and placement.is_substitute != requirement.prefers(item)
+  }
+}
+
+// There's a lack for each requirement that the placements leave short, in order, with its name and
+// the number of its unfilled places.
+spec fn Checklist.lists_lacks(self, placements: [Placement], lacks: [Lack]) -> Bool {
+  opaque
+
+  lacks.map(lack => lack.requirement)
+      == range_list(0, @requirements.size).filter(r => @unfilled(placements, r) > 0)
+    and every lack in lacks {
+      @requirements.get(lack.requirement) is some(requirement)
+        and lack.name == requirement.name
+        and lack.count == @unfilled(placements, lack.requirement)
+    }
+}
+
+spec fn Checklist.unfilled(self, placements: [Placement], r: Int) -> Int {
+  if @requirements.get(r) is some(requirement) {
+    requirement.count - filled(placements, r)
+  } else {
+    0
+  }
+}
+
+// A requirement that goes short loses no item that passes its own test to another's substitute, and
+// no item to a later requirement that takes it on the same terms.
+spec fn Checklist.is_fair(self, items: [Item], placements: [Placement]) -> Bool {
+  opaque
+
+  every placement in placements {
+    every r, short in @requirements {
+      if @unfilled(placements, r) > 0
+          and items.get(placement.item) is some(item)
+          and short.accepts(item) {
+        not (short.prefers(item) and placement.is_substitute)
+          and not (short.prefers(item) != placement.is_substitute and placement.requirement > r)
+      }
+    }
+  }
+}
+
+spec fn Checklist.forbidden_among(self, items: [Item], members: [Int]) -> List<Int> {
+  members.filter(at => items.get(at) is some(item) and @forbids(item) and @units(item) > 0)
+}
+
+// All that's promised of a group that qualifies.
+spec fn Checklist.has_everything<Item, K>(
+  self,
+  items: [Item],
+  members: [Int],
+  group: Qualified<K>,
+) -> Bool {
+  @forbidden_among(items, members).is_empty()
+    and @allows(items, members, group.placements)
+    and @marks_substitutes(items, group.placements)
+    and (every r, requirement in @requirements { filled(group.placements, r) == requirement.count })
+    and (group.sets is none) == @requirements.all(requirement => requirement.count == 0)
+    and if group.sets is some(sets) { @counts_sets(items, members, sets) } else { true }
+}
+
+// All that's promised of a near miss.
+spec fn Checklist.falls_short<Item, K>(
+  self,
+  items: [Item],
+  members: [Int],
+  miss: NearMiss<K>,
+) -> Bool {
+  (miss.shortfall > 0 or not miss.forbidden.is_empty())
+    and miss.forbidden == @forbidden_among(items, members)
+    and @fills_most(items, members, miss.placements)
+    and @marks_substitutes(items, miss.placements)
+    and miss.shortfall
+      == @requirements.sum(requirement => requirement.count) - total_filled(miss.placements)
+    and miss.shortfall == miss.lacks.sum(lack => lack.count)
+    and @lists_lacks(miss.placements, miss.lacks)
+    and (@allows_reuse or @is_fair(items, miss.placements))
+}
