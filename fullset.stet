@@ -104,27 +104,50 @@ pub fn check_groups<Item, K: Key + Copy>(
     }
   }
 
-  // No near miss comes after one that lacks more.
+  // No other group is reported.
+  claim if succeeds {
+    (every group in result.qualifying { members_of(items, key, group.key).size > 0 })
+      and every miss in result.near_misses { members_of(items, key, miss.key).size > 0 }
+  }
+
+  // Each group is judged on its own items, and what the report says of it is true.
+  claim if succeeds {
+    every group in result.qualifying {
+      checklist.has_everything(items, members_of(items, key, group.key), group)
+    }
+  }
+
+  claim if succeeds {
+    every miss in result.near_misses {
+      checklist.falls_short(items, members_of(items, key, miss.key), miss)
+    }
+  }
+
+  // No near miss comes after one that lacks more, or lacks as much and has more that's forbidden.
   claim if succeeds {
     every i, miss in result.near_misses {
-      every earlier in result.near_misses[..i] { earlier.shortfall <= miss.shortfall }
+      every earlier in result.near_misses[..i] {
+        earlier.shortfall < miss.shortfall
+          or (earlier.shortfall == miss.shortfall and earlier.forbidden.size <= miss.forbidden.size)
+      }
     }
   }
 
   needs = checklist.needs()
-  var groups = Map<K, List<Int>>()
-  for at, item in items {
-    invariant every earlier in items[..at] { groups.has(key(earlier)) }
-    invariant every _, members in groups { are_members(items[..at], members) }
-
-    groups.get_or_insert(key(item), []).push(at)
-  }
-
+  groups = members_by_key(items, key)
   var qualifying = List<Qualified<K>>(), near_misses = List<NearMiss<K>>()
   for group_key, members in groups {
     invariant every k, _ in groups {
       qualifying.count(group => group.key == k) + near_misses.count(miss => miss.key == k)
         == Int(not _rest.has(k))
+    }
+
+    invariant every group in qualifying {
+      groups.has(group.key) and checklist.has_everything(items, groups[group.key], group)
+    }
+
+    invariant every miss in near_misses {
+      groups.has(miss.key) and checklist.falls_short(items, groups[miss.key], miss)
     }
 
     match checklist.judge(group_key, items, members, needs) {
@@ -135,6 +158,31 @@ pub fn check_groups<Item, K: Key + Copy>(
 
   near_misses.sort_by(miss => (miss.shortfall, miss.forbidden.size))
   Report { qualifying, near_misses }
+}
+
+// Returns the indexes of each key's items.
+fn members_by_key<Item, K: Key + Copy>(items: [Item], key: fn(Item) -> K) -> Map<K, List<Int>> {
+  claim every item in items { result.has(key(item)) }
+  claim every k, members in result {
+    members == members_of(items, key, k) and members.size > 0 and are_members(items, members)
+  }
+
+  var groups = Map<K, List<Int>>()
+  for at, item in items {
+    invariant every earlier in items[..at] { groups.has(key(earlier)) }
+    invariant every _, members in groups { members.size > 0 and are_members(items[..at], members) }
+    invariant every k, members in groups {
+      members == range_list(0, at).filter(i => key(items[i]) == k)
+    }
+
+    prove if not groups.has(key(item)) {
+      range_list(0, at).filter(i => key(items[i]) == key(item)).is_empty()
+    }
+
+    groups.get_or_insert(key(item), []).push(at)
+  }
+
+  groups
 }
 
 type Verdict<K> = qualified(Qualified<K>) | near_miss(NearMiss<K>)

@@ -37,6 +37,11 @@ spec fn Checklist.units(self, item: Item) -> Int {
 
 spec fn Checklist.can_use(self, item: Item) -> Bool { @units(item) > 0 and not @forbids(item) }
 
+// The indexes of the items that have this key.
+spec fn members_of<Item, K: Key>(items: [Item], key: fn(Item) -> K, group_key: K) -> List<Int> {
+  range_list(0, items.size).filter(at => key(items[at]) == group_key)
+}
+
 // `members` has a group's items, as indexes into `items`.
 spec fn are_members<Item>(items: [Item], members: [Int]) -> Bool {
   (every at in members { 0 <= at < items.size }) and is_rising(members)
@@ -180,6 +185,8 @@ spec fn Checklist.has_everything<Item, K>(
   members: [Int],
   group: Qualified<K>,
 ) -> Bool {
+  opaque
+
   @forbidden_among(items, members).is_empty()
     and @allows(items, members, group.placements)
     and @marks_substitutes(items, group.placements)
@@ -195,6 +202,8 @@ spec fn Checklist.falls_short<Item, K>(
   members: [Int],
   miss: NearMiss<K>,
 ) -> Bool {
+  opaque
+
   (miss.shortfall > 0 or not miss.forbidden.is_empty())
     and miss.forbidden == @forbidden_among(items, members)
     and @fills_most(items, members, miss.placements)
