@@ -133,6 +133,18 @@ pub fn check_groups<Item, K: Key + Copy>(
     }
   }
 
+  // Bad input is refused, with the true reason, and nothing else is.
+  claim succeeds
+    == (checklist.has_good_counts() and every item in items {
+      checklist.has_good_quantities(items, members_of(items, key, key(item)))
+    })
+
+  claim if fails error {
+    checklist.explains_counts(error) or any item in items {
+      checklist.explains_quantities(items, members_of(items, key, key(item)), error)
+    }
+  }
+
   needs = checklist.needs()
   groups = members_by_key(items, key)
   var qualifying = List<Qualified<K>>(), near_misses = List<NearMiss<K>>()
@@ -150,6 +162,10 @@ pub fn check_groups<Item, K: Key + Copy>(
       groups.has(miss.key) and checklist.falls_short(items, groups[miss.key], miss)
     }
 
+    invariant every k, own in groups { _rest.has(k) or checklist.has_good_quantities(items, own) }
+
+    prove group_key == key(items[members[0]])
+    prove members == members_of(items, key, key(items[members[0]]))
     match checklist.judge(group_key, items, members, needs) {
       :qualified(group) => qualifying.push(group)
       :near_miss(miss) => near_misses.push(miss)
@@ -196,6 +212,8 @@ fn Checklist.judge<Item, K: Copy>(
   needs: [Count],
 ) -> Verdict<K> fails InputError {
   proved require are_members(items, members), @has_needs(needs)
+  claim succeeds == @has_good_quantities(items, members)
+  claim if fails error { @explains_quantities(items, members, error) }
   claim if succeeds {
     match result {
       :qualified(found) => identical(found.key, key) and @has_everything(items, members, found)
@@ -262,10 +280,14 @@ fn Group.placement(self, share: Share) -> Placement {
 
 // Returns the number of places of each requirement.
 fn Checklist.needs(self) -> List<Count> fails InputError {
+  claim succeeds == @has_good_counts()
+  claim if fails error { @explains_counts(error) }
   claim if succeeds { @has_needs(result) }
 
   var needs = List<Count>(), total = 0
-  for requirement in @requirements {
+  for done, requirement in @requirements {
+    invariant total == @requirements[..done].sum(other => max(other.count, 0))
+
     need = Count.of(requirement.count) else fail :negative_count(requirement.name)
     total = total.checked_add(need) else fail :too_many_places
     needs.push(need)
@@ -278,6 +300,8 @@ fn Checklist.needs(self) -> List<Count> fails InputError {
 fn Checklist.group(self, items: [Item], members: [Int]) -> Group fails InputError {
   require members.all(at => 0 <= at < items.size)
   proved require is_rising(members)
+  claim succeeds == @has_good_quantities(items, members)
+  claim if fails error { @explains_quantities(items, members, error) }
   claim if succeeds { result.forbidden == @forbidden_among(items, members) }
   claim if succeeds { @describes(result, items, members) }
   claim if succeeds and not @allows_reuse {
@@ -288,9 +312,12 @@ fn Checklist.group(self, items: [Item], members: [Int]) -> Group fails InputErro
   for done, at in members {
     // The claims hold of the members so far.
     invariant group.forbidden == @forbidden_among(items, members[..done])
+    invariant group.units == @total_weight(items, members[..done])
+    invariant every i in members[..done] { @units(items[i]) >= 0 }
     invariant @describes(group, items, members[..done])
     invariant @allows_reuse or group.sources == members[..done].filter(i => @can_use(items[i]))
 
+    prove @total_weight(items, members) >= group.units + @weight(items[at])
     spec before = group
     @gather(edit group, at, items[at])
     proof describes_one_more(
@@ -309,6 +336,16 @@ fn Checklist.group(self, items: [Item], members: [Int]) -> Group fails InputErro
 
 // Adds the item whose index is `at`.
 fn Checklist.gather(self, edit group: Group, at: Int, item: Item) fails InputError {
+  spec total = old group.units + @weight(item)
+  claim if succeeds { @units(item) >= 0 and group.units == total }
+  claim if fails error {
+    if @units(item) < 0 {
+      error == :negative_quantity(at)
+    } else {
+      error == :too_many_units and total > Int.max_value()
+    }
+  }
+
   claim if succeeds {
     group.forbidden
       == if @forbids(item) and @units(item) > 0 {
@@ -339,6 +376,7 @@ fn Checklist.gather(self, edit group: Group, at: Int, item: Item) fails InputErr
     proof copies_are_lots(self, item, lot, copies)
     for done, own in take copies {
       invariant group.has_gained(old group, at, all[..done])
+      invariant group.units == old group.units + done * quantity
 
       group.add(at, own)
     }
@@ -355,10 +393,14 @@ fn Checklist.gather(self, edit group: Group, at: Int, item: Item) fails InputErr
 fn Checklist.lot(self, item: Item, quantity: Count) -> Lot {
   claim result.quantity == quantity
   claim @lists_terms(result, item, @requirements.size)
+  claim result.suits.size + result.stands_in_for.size
+    == @requirements.count(requirement => requirement.accepts(item))
 
   var lot = Lot { quantity, suits: [] }
   for at, requirement in @requirements {
     invariant @lists_terms(lot, item, at)
+    invariant lot.suits.size + lot.stands_in_for.size
+      == @requirements[..at].count(other => other.accepts(item))
 
     prove requirement.prefers(item) == requirement.test(item)
     if requirement.test(item) {

@@ -214,3 +214,61 @@ spec fn Checklist.falls_short<Item, K>(
     and @lists_lacks(miss.placements, miss.lacks)
     and (@allows_reuse or @is_fair(items, miss.placements))
 }
+
+// No count is negative, and their sum fits in an Int.
+spec fn Checklist.has_good_counts(self) -> Bool {
+  @requirements.all(requirement => requirement.count >= 0) and @total_places() <= Int.max_value()
+}
+
+spec fn Checklist.total_places(self) -> Int {
+  @requirements.sum(requirement => max(requirement.count, 0))
+}
+
+spec fn Checklist.explains_counts(self, error: InputError) -> Bool {
+  match error {
+    :negative_count(name) => any requirement in @requirements {
+      requirement.name == name and requirement.count < 0
+    }
+    :too_many_places => @total_places() > Int.max_value()
+    else => false
+  }
+}
+
+// None of a group's quantities is negative, and its total fits in an Int.
+spec fn Checklist.has_good_quantities(self, items: [Item], members: [Int]) -> Bool {
+  opaque
+
+  (every at in members { items.get(at) is some(item) and @units(item) >= 0 })
+    and @total_weight(items, members) <= Int.max_value()
+}
+
+spec fn Checklist.total_weight(self, items: [Item], members: [Int]) -> Int {
+  members.sum(at => if items.get(at) is some(item) { @weight(item) } else { 0 })
+}
+
+// What an item adds to its group's total. With reuse, it counts once for each requirement that
+// accepts it.
+spec fn Checklist.weight(self, item: Item) -> Int {
+  opaque
+
+  claim result >= 0
+
+  if not @can_use(item) { return 0 }
+  if not @allows_reuse { return @units(item) }
+  @units(item) * @requirements.count(requirement => requirement.accepts(item))
+}
+
+spec fn Checklist.explains_quantities(
+  self,
+  items: [Item],
+  members: [Int],
+  error: InputError,
+) -> Bool {
+  opaque
+
+  match error {
+    :negative_quantity(at) => items.get(at) is some(item) and @units(item) < 0
+    :too_many_units => @total_weight(items, members) > Int.max_value()
+    else => false
+  }
+}
