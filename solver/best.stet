@@ -6,6 +6,7 @@ import ./assignment {
   makes_sets, set_limit, total_units, unfilled_places, units_for,
 }
 import ./search
+import ./settled { Distance, has_no_shortcut, has_right_ends, is_settled }
 
 pub data Assignment {
   shares: List<Share>,
@@ -20,16 +21,27 @@ pub data Assignment {
 pub fn best_assignment(lots: [Lot], needs: [Count]) -> Assignment {
   claim is_best(lots, needs, result.shares)
   claim is_fair(lots, needs, result.shares)
+  claim any distances: List<Distance> {
+    is_settled(lots, needs, result.shares, result.is_scarce, distances)
+  }
+
   claim result.shortfall == needs.sum() - total_units(result.shares)
   claim result.shortfall == result.unfilled.sum()
   claim result.unfilled.size == needs.size
     and every r in 0..needs.size { result.unfilled[r] == needs[r] - units_for(result.shares, r) }
 
-  best = checked(lots, needs, search.propose_fair(lots, needs))
+  (proposal, distances) = search.propose_fair(lots, needs)
+  best = checked(lots, needs, proposal)
   if not has_rightful_holders(lots, best.shares, best.unfilled) {
     panic("the search left the wrong requirement short")
   }
 
+  if not (has_right_ends(best.unfilled, distances)
+      and has_no_shortcut(lots, best.shares, best.is_scarce, distances)) {
+    panic("the search left a choice of which places stay unfilled")
+  }
+
+  prove is_settled(lots, needs, best.shares, best.is_scarce, distances)
   best
 }
 

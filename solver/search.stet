@@ -8,6 +8,7 @@
 part search_fair
 
 import ./assignment { Count, Lot, Share }
+import ./settled { Distance }
 
 // An assignment, and the marks with which `fill_limit` should show that it's a best one.
 pub data Proposal { shares: List<Share>, is_scarce: List<Bool> }

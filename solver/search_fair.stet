@@ -11,8 +11,9 @@
 
 part of search
 
-// Fills the most places, and leaves the right requirements short.
-pub fn propose_fair(lots: [Lot], needs: [Count]) -> Proposal {
+// Fills the most places, and leaves the right requirements short. The distances should show that
+// the assignment is settled.
+pub fn propose_fair(lots: [Lot], needs: [Count]) -> (Proposal, List<Distance>) {
   var search = Search.run(lots, needs)
   is_scarce = search.scarce_marks()
 
@@ -27,7 +28,7 @@ pub fn propose_fair(lots: [Lot], needs: [Count]) -> Proposal {
     }
   }
 
-  Proposal { shares: search.shares(), is_scarce }
+  (Proposal { shares: search.shares(), is_scarce }, search.distances())
 }
 
 fn Search.uses_substitutes(self, lots: [Lot]) -> Bool {
@@ -112,4 +113,32 @@ fn Search.raise_bids(edit self, reach: Reach) {
       @stocks[lot].price = max(@stocks[lot].price, demand.bid_for(at))
     }
   }
+}
+
+// The requirements that are short have the highest bid, and a chain to any other adds at least as
+// many substitutes as it bids less. It adds no more if none of its links has a gap.
+fn Search.distances(self) -> List<Distance> {
+  var top_bid = 0
+  for demand in @demands { top_bid = max(top_bid, demand.bid) }
+  unreached = @demands.size
+  var distances =
+    @demands.map(demand => Distance { substitutes: top_bid - demand.bid, start: unreached })
+  var takers = List<Int>()
+  for start, short in @demands {
+    if short.unfilled == 0 { continue }
+    distances[start].start = start
+    takers.push(start)
+    while takers.pop() is some(taker) {
+      for at, lot in @demands[taker].candidates {
+        if @gap(taker, at) > 0 { continue }
+        for holding in @stocks[lot].holdings {
+          if distances[holding.requirement].start != unreached { continue }
+          distances[holding.requirement].start = start
+          takers.push(holding.requirement)
+        }
+      }
+    }
+  }
+
+  distances
 }
