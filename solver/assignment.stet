@@ -95,6 +95,23 @@ pub spec fn is_most_sets(lots: [Lot], needs: [Count], sets: Int) -> Bool {
     and is_set_limit(lots, needs, sets)
 }
 
+pub spec fn fits_marked(lot: Lot, marks: [Bool]) -> Bool {
+  any r, is_marked in marks { is_marked and lot.fits(r) }
+}
+
+pub spec fn marked_supply(lots: [Lot], marks: [Bool]) -> Int {
+  lots.sum(lot => if fits_marked(lot, marks) { lot.quantity } else { 0 })
+}
+
+pub spec fn unmarked_needs(needs: [Count], marks: [Bool]) -> Int {
+  range_list(0, needs.size).sum(r => if marks.get(r) == true { 0 } else { needs.get(r) else 0 })
+}
+
+// The places that are filled if the marked requirements use up their lots, and the others are full.
+pub spec fn marked_limit(lots: [Lot], needs: [Count], marks: [Bool]) -> Int {
+  marked_supply(lots, marks) + unmarked_needs(needs, marks)
+}
+
 // Returns how many of each requirement's places stay unfilled, or none if the shares aren't valid.
 pub fn unfilled_places(lots: [Lot], needs: [Count], shares: [Share]) -> List<Count>? {
   claim (result is not none) == is_valid(lots, needs, shares)
@@ -158,6 +175,7 @@ fn supply_for(lots: [Lot], is_scarce: [Bool]) -> i128 {
 // right marks make the limit exact (Kőnig's theorem), and so show that an assignment is a best one.
 pub fn fill_limit(lots: [Lot], needs: [Count], is_scarce: [Bool]) -> i128 {
   require is_scarce.size == needs.size
+  claim result == marked_limit(lots, needs, is_scarce)
   claim every shares: List<Share> {
     if is_valid(lots, needs, shares) { total_units(shares) <= result }
   }
@@ -176,6 +194,8 @@ pub fn fill_limit(lots: [Lot], needs: [Count], is_scarce: [Bool]) -> i128 {
     within_limit(lots, needs, is_scarce, shares)
   }
 
+  proof supply_is_sum(lots, is_scarce, lots.size)
+  proof needs_are_sum(needs, is_scarce, needs.size)
   limit
 }
 

@@ -3,10 +3,10 @@
 
 import ./assignment {
   Count, Lot, Share, fill_limit, has_rightful_holders, is_best, is_fair, is_most_sets, is_set_limit,
-  makes_sets, set_limit, total_units, unfilled_places, units_for,
+  makes_sets, marked_limit, set_limit, total_units, unfilled_places, units_for,
 }
 import ./search
-import ./settled { Distance, has_no_shortcut, has_right_ends, is_settled }
+import ./settled { Evidence, has_no_shortcut, has_right_ends, is_shown, settles_on }
 
 pub data Assignment {
   shares: List<Share>,
@@ -21,10 +21,7 @@ pub data Assignment {
 pub fn best_assignment(lots: [Lot], needs: [Count]) -> Assignment {
   claim is_best(lots, needs, result.shares)
   claim is_fair(lots, needs, result.shares)
-  claim any distances: List<Distance> {
-    is_settled(lots, needs, result.shares, result.is_scarce, distances)
-  }
-
+  claim settles_on(lots, needs, range_list(0, needs.size).map(r => units_for(result.shares, r)))
   claim result.shortfall == needs.sum() - total_units(result.shares)
   claim result.shortfall == result.unfilled.sum()
   claim result.unfilled.size == needs.size
@@ -41,13 +38,19 @@ pub fn best_assignment(lots: [Lot], needs: [Count]) -> Assignment {
     panic("the search left a choice of which places stay unfilled")
   }
 
-  prove is_settled(lots, needs, best.shares, best.is_scarce, distances)
+  prove is_shown(lots, needs, Evidence {
+    shares: best.shares,
+    is_scarce: best.is_scarce,
+    distances,
+  })
+
   best
 }
 
 // Panics unless the proposal is valid, and fills the most places.
 fn checked(lots: [Lot], needs: [Count], take proposal: search.Proposal) -> Assignment {
   claim is_best(lots, needs, result.shares)
+  claim total_units(result.shares) >= marked_limit(lots, needs, result.is_scarce)
   claim result.shortfall == needs.sum() - total_units(result.shares)
   claim result.shortfall == result.unfilled.sum()
   claim result.unfilled.size == needs.size

@@ -6,7 +6,12 @@
 // The search shows that by giving a distance for each requirement, which can be checked a link at a
 // time.
 
-import ./assignment { Count, Lot, Share, units_for }
+part settled_proofs
+
+import ./assignment {
+  Count, Lot, Share, fits_marked, is_in_stock, is_valid, marked_limit, marked_supply, total_units,
+  units_for, units_from, unmarked_needs,
+}
 
 // A chain that ends at this requirement adds at least this many substitutes. If it adds just that
 // many, it starts no earlier than the requirement `start`.
@@ -38,6 +43,55 @@ spec fn is_nearest(lot: Lot, holder: Int, is_scarce: [Bool], distances: [Distanc
     if is_scarce.get(r) == true and lot.fits(r) {
       added = rival.substitutes + Int(not lot.suits.has(r)) - Int(not lot.suits.has(holder))
       held.substitutes < added or (held.substitutes == added and held.start <= rival.start)
+    }
+  }
+}
+
+pub spec data Evidence { shares: List<Share>, is_scarce: List<Bool>, distances: List<Distance> }
+
+// The shares are valid, the marks show that they fill the most places, and they're settled.
+pub spec fn is_shown(lots: [Lot], needs: [Count], answer: Evidence) -> Bool {
+  opaque
+
+  is_valid(lots, needs, answer.shares)
+    and is_settled(lots, needs, answer.shares, answer.is_scarce, answer.distances)
+    and total_units(answer.shares) >= marked_limit(lots, needs, answer.is_scarce)
+}
+
+// Some settled assignment gives each requirement this many units.
+pub spec fn settles_on(lots: [Lot], needs: [Count], units: [Int]) -> Bool {
+  opaque
+
+  any answer: Evidence {
+    is_shown(lots, needs, answer)
+      and units == range_list(0, needs.size).map(r => units_for(answer.shares, r))
+  }
+}
+
+// There's only one way to settle, whatever order the lots are in.
+pub proof fn settles_one_way(
+  lots: [Lot],
+  shuffled: [Lot],
+  needs: [Count],
+  units: [Int],
+  other: [Int],
+) {
+  require is_permutation(lots, shuffled),
+    settles_on(lots, needs, units),
+    settles_on(shuffled, needs, other)
+  claim units == other
+
+  unfold settles_on(lots, needs, units)
+  unfold settles_on(shuffled, needs, other)
+  prove every a: Evidence {
+    every b: Evidence {
+      if is_shown(lots, needs, a) and is_shown(shuffled, needs, b) {
+        every r in 0..needs.size { units_for(a.shares, r) == units_for(b.shares, r) }
+      }
+    }
+  } by {
+    prove every r in 0..needs.size { units_for(a.shares, r) == units_for(b.shares, r) } by {
+      same_units_for(lots, shuffled, needs, a, b, r)
     }
   }
 }
