@@ -2,13 +2,14 @@
 
 pub module
 
-part fullset_rules, fullset_proofs, fullset_verdicts
+part fullset_rules, fullset_proofs, fullset_verdicts, fullset_order
 
 import ./solver/assignment {
   Count, Lot, Share, is_best, is_fair, is_in_stock, is_most_sets, is_valid, makes_sets, total_units,
   units_for, units_from,
 }
 import ./solver/best { Assignment, best_assignment, most_sets }
+import ./solver/settled { settles_on, settles_one_way }
 
 // Asks for `count` items that pass `test`. Each of those is one place to fill.
 //
@@ -176,6 +177,40 @@ pub fn check_groups<Item, K: Key + Copy>(
   Report { qualifying, near_misses }
 }
 
+// A near miss is still one, and lacks just the same, if the items come in another order.
+pub proof fn order_changes_no_lack<Item, K: Key + Copy>(
+  items: [Item],
+  shuffled: [Item],
+  key: fn(Item) -> K,
+  checklist: Checklist<Item>,
+) {
+  require is_permutation(items, shuffled)
+  claim if check_groups(items, key, checklist) returns report
+      and check_groups(shuffled, key, checklist) returns again {
+    every miss in report.near_misses {
+      (every other in again.near_misses { other.key != miss.key or other.lacks == miss.lacks })
+        and every other in again.qualifying { other.key != miss.key }
+    }
+  }
+
+  if check_groups(items, key, checklist) returns report
+      and check_groups(shuffled, key, checklist) returns again {
+    prove every miss in report.near_misses {
+      every other in again.near_misses {
+        if other.key == miss.key { other.lacks == miss.lacks }
+      }
+    } by {
+      same_lacks(checklist, items, shuffled, key, miss, other)
+    }
+
+    prove every miss in report.near_misses {
+      every other in again.qualifying { other.key != miss.key }
+    } by {
+      lacks_nothing(checklist, items, shuffled, key, miss, other)
+    }
+  }
+}
+
 // Returns the indexes of each key's items.
 fn members_by_key<Item, K: Key + Copy>(items: [Item], key: fn(Item) -> K) -> Map<K, List<Int>> {
   claim every item in items { result.has(key(item)) }
@@ -227,6 +262,10 @@ fn Checklist.judge<Item, K: Copy>(
   prove group.sources.size == group.lots.size
   proof as_placements(self, items, members, group, best.shares, placements)
   prove every r, count in best.unfilled { count == @unfilled(placements, r) }
+  prove needs == @counts()
+  prove range_list(0, needs.size).map(r => filled(placements, r))
+    == range_list(0, needs.size).map(r => units_for(best.shares, r))
+  prove @is_settled(items, members, placements)
   if best.shortfall == 0 and group.forbidden.is_empty() {
     sets = most_sets(group.lots, needs)
     proof if sets is some(count) {
@@ -304,6 +343,7 @@ fn Checklist.group(self, items: [Item], members: [Int]) -> Group fails InputErro
   claim if fails error { @explains_quantities(items, members, error) }
   claim if succeeds { result.forbidden == @forbidden_among(items, members) }
   claim if succeeds { @describes(result, items, members) }
+  claim if succeeds { result.lots == @table_of(items, members) }
   claim if succeeds and not @allows_reuse {
     result.sources == members.filter(at => @can_use(items[at]))
   }
@@ -315,6 +355,7 @@ fn Checklist.group(self, items: [Item], members: [Int]) -> Group fails InputErro
     invariant group.units == @total_weight(items, members[..done])
     invariant every i in members[..done] { @units(items[i]) >= 0 }
     invariant @describes(group, items, members[..done])
+    invariant group.lots == @table_of(items, members[..done])
     invariant @allows_reuse or group.sources == members[..done].filter(i => @can_use(items[i]))
 
     prove @total_weight(items, members) >= group.units + @weight(items[at])
@@ -361,6 +402,8 @@ fn Checklist.gather(self, edit group: Group, at: Int, item: Item) fails InputErr
       and @are_lots_of(group.lots[old group.lots.size..], item)
   }
 
+  claim if succeeds { group.lots == old group.lots + @lots_of(item) }
+
   prove @units(item) == @quantity(item)
   quantity = Count.of(@quantity(item)) else fail :negative_quantity(at)
   if quantity == 0 { return }
@@ -370,6 +413,7 @@ fn Checklist.gather(self, edit group: Group, at: Int, item: Item) fails InputErr
   }
 
   lot = @lot(item, quantity)
+  prove lot == @lot_of(item)
   if @allows_reuse {
     copies = copies_for_reuse(lot)
     spec all = copies
@@ -392,12 +436,16 @@ fn Checklist.gather(self, edit group: Group, at: Int, item: Item) fails InputErr
 
 fn Checklist.lot(self, item: Item, quantity: Count) -> Lot {
   claim result.quantity == quantity
+  claim result.suits == @preferring(item, @requirements.size)
+  claim result.stands_in_for == @substituting(item, @requirements.size)
   claim @lists_terms(result, item, @requirements.size)
   claim result.suits.size + result.stands_in_for.size
     == @requirements.count(requirement => requirement.accepts(item))
 
   var lot = Lot { quantity, suits: [] }
   for at, requirement in @requirements {
+    invariant lot.suits == @preferring(item, at)
+    invariant lot.stands_in_for == @substituting(item, at)
     invariant @lists_terms(lot, item, at)
     invariant lot.suits.size + lot.stands_in_for.size
       == @requirements[..at].count(other => other.accepts(item))
@@ -428,7 +476,7 @@ fn passes_any<Item>(tests: [fn(Item) -> Bool], item: Item) -> Bool {
 
 // Gives each requirement its own copy of a lot, so that they don't compete for it.
 fn copies_for_reuse(lot: Lot) -> List<Lot> {
-  claim are_copies(result, lot)
+  claim are_copies(result, lot), result == copies_of(lot)
 
   lot.suits.map(requirement => Lot { quantity: lot.quantity, suits: [requirement] })
     + lot.stands_in_for.map(requirement => Lot {

@@ -190,6 +190,7 @@ spec fn Checklist.has_everything<Item, K>(
   @forbidden_among(items, members).is_empty()
     and @allows(items, members, group.placements)
     and @marks_substitutes(items, group.placements)
+    and @is_settled(items, members, group.placements)
     and (every r, requirement in @requirements { filled(group.placements, r) == requirement.count })
     and (group.sets is none) == @requirements.all(requirement => requirement.count == 0)
     and if group.sets is some(sets) { @counts_sets(items, members, sets) } else { true }
@@ -208,6 +209,7 @@ spec fn Checklist.falls_short<Item, K>(
     and miss.forbidden == @forbidden_among(items, members)
     and @fills_most(items, members, miss.placements)
     and @marks_substitutes(items, miss.placements)
+    and @is_settled(items, members, miss.placements)
     and miss.shortfall
       == @requirements.sum(requirement => requirement.count) - total_filled(miss.placements)
     and miss.shortfall == miss.lacks.sum(lack => lack.count)
