@@ -122,7 +122,19 @@ proof fn same_units_placed<Item, K: Key>(
 
   units = range_list(0, checklist.requirements.size).map(r => filled(placements, r))
   other_units = range_list(0, checklist.requirements.size).map(r => filled(other, r))
+  unfold checklist.is_settled(items, members_of(items, key, group_key), placements)
+  unfold checklist.is_settled(shuffled, members_of(shuffled, key, group_key), other)
   prove lots.size <= 1 << 48 and other_lots.size <= 1 << 48
+  prove settles_on(lots, checklist.counts(), units)
+  prove settles_on(other_lots, checklist.counts(), other_units)
+  prove units.all(count => 0 <= count <= Int.max_value()) by {
+    unfold settles_on(lots, checklist.counts(), units)
+  }
+
+  prove other_units.all(count => 0 <= count <= Int.max_value()) by {
+    unfold settles_on(other_lots, checklist.counts(), other_units)
+  }
+
   settles_one_way(lots, other_lots, checklist.counts(), units, other_units)
   prove every r in 0..checklist.requirements.size {
     units[r] == filled(placements, r) and other_units[r] == filled(other, r)

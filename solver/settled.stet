@@ -62,7 +62,7 @@ pub spec fn is_shown(lots: [Lot], needs: [Count], answer: Evidence) -> Bool {
 pub spec fn settles_on(lots: [Lot], needs: [Count], units: [Int]) -> Bool {
   opaque
 
-  any answer: Evidence {
+  units.all(count => 0 <= count <= Int.max_value()) and any answer: Evidence {
     is_shown(lots, needs, answer)
       and units == range_list(0, needs.size).map(r => units_for(answer.shares, r))
   }
