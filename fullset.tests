@@ -245,3 +245,18 @@ test "items and keys can borrow from the caller's text" {
   checklist = Checklist<Cell> { requirements: [Requirement { name: "y", test: has_value(_, "y") }] }
   expect check_groups(cells, cell => cell.owner, checklist).qualifying[0].key == "b"
 }
+
+test "a refusal says what's wrong" {
+  errors: List<InputError> = [
+    :negative_count("weld"),
+    :negative_quantity(3),
+    :too_many_places,
+    :too_many_units,
+  ]
+  expect errors.map(error => "{error}") == [
+    "the requirement \"weld\" has a negative count",
+    "item 3 has a negative quantity",
+    "the requirements' counts add up to more than an Int can hold",
+    "a group's quantities add up to more than an Int can hold",
+  ]
+}

@@ -60,3 +60,22 @@ test "sets are counted up to the largest Int" {
   expect most_sets(lots, [1, 1]) == Int.max_value() / 2
   expect most_sets(lots, [1, 1, 1]) == 0
 }
+
+// Each digit says whether a requirement refuses the lot, prefers it or takes it as a substitute.
+fn lot_with_terms(digits: Int) -> Lot {
+  terms = [digits % 3, digits / 3 % 3, digits / 9]
+  Lot {
+    quantity: 1,
+    suits: [0, 1, 2].filter(r => terms[r] == 1),
+    stands_in_for: [0, 1, 2].filter(r => terms[r] == 2),
+  }
+}
+
+// That the search passes its checks isn't proved, so this leaves no small case to chance.
+test "every problem of three lots and three requirements is solved" {
+  needs: [Count] = each([1, 1, 1], [2, 1, 1], [1, 2, 1], [1, 1, 2], [0, 2, 2])
+  for code in 0..27 * 27 * 27 {
+    lots = [code % 27, code / 27 % 27, code / 729].map(lot_with_terms)
+    expect (most_sets(lots, needs) != 0) == (best_assignment(lots, needs).shortfall == 0)
+  }
+}
