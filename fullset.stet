@@ -2,7 +2,7 @@
 
 pub module
 
-part fullset_rules, fullset_proofs, fullset_verdicts, fullset_order
+part fullset_rules, proofs/table, proofs/verdicts, proofs/order
 
 import ./solver/assignment {
   Count, Lot, Share, is_best, is_fair, is_in_stock, is_most_sets, is_valid, makes_sets, total_units,
