@@ -206,7 +206,7 @@ pub proof fn order_changes_no_lack<Item, K: Key + Copy>(
     prove every miss in report.near_misses {
       every other in again.qualifying { other.key != miss.key }
     } by {
-      lacks_nothing(checklist, items, shuffled, key, miss, other)
+      stays_near_miss(checklist, items, shuffled, key, miss, other)
     }
   }
 }
@@ -259,7 +259,6 @@ fn Checklist.judge<Item, K: Copy>(
   group = @group(items, members)
   best = best_assignment(group.lots, needs)
   placements = best.shares.map(share => group.placement(share))
-  prove group.sources.size == group.lots.size
   proof as_placements(self, items, members, group, best.shares, placements)
   prove every r, count in best.unfilled { count == @unfilled(placements, r) }
   prove needs == @counts()
@@ -282,7 +281,6 @@ fn Checklist.judge<Item, K: Copy>(
   }
 
   prove needs == @requirements.map(requirement => requirement.count)
-  prove needs.sum() == @requirements.sum(requirement => requirement.count)
   lacks = @lacks(best)
   prove @lists_lacks(placements, lacks)
   :near_miss(NearMiss {
@@ -416,21 +414,14 @@ fn Checklist.gather(self, edit group: Group, at: Int, item: Item) fails InputErr
   prove lot == @lot_of(item)
   if @allows_reuse {
     copies = copies_for_reuse(lot)
-    spec all = copies
     proof copies_are_lots(self, item, lot, copies)
     for done, own in take copies {
-      invariant group.has_gained(old group, at, all[..done])
       invariant group.units == old group.units + done * quantity
 
       group.add(at, own)
     }
-
-    prove group.lots[old group.lots.size..] == all
   } else {
-    spec only = lot
-    prove @is_lot_of(lot, item)
     group.add(at, lot)
-    prove group.lots[old group.lots.size..] == [only]
   }
 }
 

@@ -122,23 +122,8 @@ proof fn same_units_placed<Item, K: Key>(
 
   units = range_list(0, checklist.requirements.size).map(r => filled(placements, r))
   other_units = range_list(0, checklist.requirements.size).map(r => filled(other, r))
-  unfold checklist.is_settled(items, members_of(items, key, group_key), placements)
-  unfold checklist.is_settled(shuffled, members_of(shuffled, key, group_key), other)
-  prove lots.size <= 1 << 48 and other_lots.size <= 1 << 48
-  prove settles_on(lots, checklist.counts(), units)
-  prove settles_on(other_lots, checklist.counts(), other_units)
-  prove units.all(count => 0 <= count <= Int.max_value()) by {
-    unfold settles_on(lots, checklist.counts(), units)
-  }
-
-  prove other_units.all(count => 0 <= count <= Int.max_value()) by {
-    unfold settles_on(other_lots, checklist.counts(), other_units)
-  }
 
   settles_one_way(lots, other_lots, checklist.counts(), units, other_units)
-  prove every r in 0..checklist.requirements.size {
-    units[r] == filled(placements, r) and other_units[r] == filled(other, r)
-  }
 }
 
 proof fn same_lacks<Item, K: Key>(
@@ -162,13 +147,11 @@ proof fn same_lacks<Item, K: Key>(
     r => checklist.unfilled(miss.placements, r) > 0,
     r => checklist.unfilled(other.placements, r) > 0,
   )
-  prove miss.lacks.map(lack => lack.requirement) == other.lacks.map(lack => lack.requirement)
-  prove miss.lacks.size == other.lacks.size
-  prove every i, lack in miss.lacks { lack.requirement == other.lacks[i].requirement }
-  prove every i, lack in miss.lacks { lack == other.lacks[i] }
 }
 
-proof fn lacks_nothing<Item, K: Key>(
+// A near miss can't qualify in another order. It would have to lack nothing, so it holds a
+// forbidden item, and that's still there.
+proof fn stays_near_miss<Item, K: Key>(
   checklist: Checklist<Item>,
   items: [Item],
   shuffled: [Item],
@@ -183,29 +166,14 @@ proof fn lacks_nothing<Item, K: Key>(
   if not checklist.has_everything(shuffled, members_of(shuffled, key, miss.key), other) { return }
   same_units_placed(checklist, items, shuffled, key, miss.key, miss.placements, other.placements)
   prove every r in 0..checklist.requirements.size { checklist.unfilled(miss.placements, r) == 0 }
-  prove checklist.lists_lacks(miss.placements, miss.lacks)
-  filter_none(
-    range_list(0, checklist.requirements.size),
-    r => checklist.unfilled(miss.placements, r) > 0,
-  )
   prove miss.lacks.is_empty()
   at = miss.forbidden[0]
   prove 0 <= at < items.size
     and key(items[at]) == miss.key
     and checklist.forbids(items[at])
     and checklist.units(items[at]) > 0
-  prove checklist.forbidden_among(shuffled, members_of(shuffled, key, miss.key)).is_empty()
-  prove every i, item in shuffled {
-    if key(item) == miss.key { members_of(shuffled, key, miss.key).has(i) }
-  }
 
   prove every item in shuffled {
     not (key(item) == miss.key and checklist.forbids(item) and checklist.units(item) > 0)
   }
-
-  permutation_all(
-    items,
-    shuffled,
-    item => not (key(item) == miss.key and checklist.forbids(item) and checklist.units(item) > 0),
-  )
 }

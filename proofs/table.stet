@@ -89,24 +89,6 @@ proof fn describes_one_more<Item>(
   require checklist.are_lots_of(lots, items[members[done]])
   require after.has_gained(before, members[done], lots)
   claim checklist.describes(after, items, members[..done + 1])
-
-  unfold checklist.describes(before, items, members[..done])
-  prove every source in before.sources { source != members[done] }
-  prove every at in members[..done] {
-    every r in 0..checklist.requirements.size {
-      if before.offers(at, r) { after.offers(at, r) }
-    }
-  }
-
-  prove every l, lot in lots {
-    after.lots[before.lots.size + l] == lot and after.sources[before.lots.size + l] == members[done]
-  }
-
-  prove every r in 0..checklist.requirements.size {
-    if any lot in lots { lot.fits(r) } { after.offers(members[done], r) }
-  }
-
-  unfold checklist.describes(after, items, members[..done + 1])
 }
 
 // The lot lists, in order, the requirements before `end` that prefer the item, and the others that
@@ -140,24 +122,4 @@ proof fn copies_are_lots<Item>(checklist: Checklist<Item>, item: Item, lot: Lot,
   require checklist.allows_reuse, checklist.can_use(item), lot.quantity == checklist.units(item)
   require checklist.lists_terms(lot, item, checklist.requirements.size), are_copies(copies, lot)
   claim checklist.are_lots_of(copies, item)
-
-  owners = lot.suits + lot.stands_in_for
-  prove every at, own in copies {
-    every r in 0..checklist.requirements.size { own.fits(r) == (r == owners[at]) }
-  }
-
-  prove every own in copies { checklist.is_lot_of(own, item) } by {
-    unfold checklist.is_lot_of(own, item)
-  }
-
-  prove every l, a in copies {
-    every m, b in copies { l == m or checklist.are_apart(a, b) }
-  } by {
-    unfold checklist.are_apart(a, b)
-  }
-
-  prove every at, r in owners { copies[at].fits(r) }
-  prove every r, requirement in checklist.requirements {
-    if requirement.accepts(item) { owners.has(r) }
-  }
 }

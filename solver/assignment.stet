@@ -195,7 +195,6 @@ pub fn fill_limit(lots: [Lot], needs: [Count], is_scarce: [Bool]) -> i128 {
   }
 
   proof supply_is_sum(lots, is_scarce, lots.size)
-  proof needs_are_sum(needs, is_scarce, needs.size)
   limit
 }
 

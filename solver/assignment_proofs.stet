@@ -128,12 +128,3 @@ proof fn supply_is_sum(lots: [Lot], is_scarce: [Bool], end: Int) {
 
   if end > 0 { supply_is_sum(lots, is_scarce, end - 1) }
 }
-
-proof fn needs_are_sum(needs: [Count], is_scarce: [Bool], end: Int) {
-  require 0 <= end <= needs.size
-  decreases end
-  claim other_needs(needs, is_scarce, end)
-    == range_list(0, end).sum(r => if is_scarce.get(r) == true { 0 } else { needs.get(r) else 0 })
-
-  if end > 0 { needs_are_sum(needs, is_scarce, end - 1) }
-}

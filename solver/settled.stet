@@ -81,8 +81,6 @@ pub proof fn settles_one_way(
     settles_on(shuffled, needs, other)
   claim units == other
 
-  unfold settles_on(lots, needs, units)
-  unfold settles_on(shuffled, needs, other)
   prove every a: Evidence {
     every b: Evidence {
       if is_shown(lots, needs, a) and is_shown(shuffled, needs, b) {

@@ -45,8 +45,6 @@ proof fn sum_by_lot(lots: [Lot], count: Int, shares: [Share], price: fn(Lot) -> 
     } else {
       0
     }) + shares.sum(share => if share.lot == last { share.units * each } else { 0 })
-
-  prove each * units_from(shares, last) <= lots[last].quantity * each
 }
 
 // A price for each share's requirement can be added up one requirement at a time.
@@ -92,15 +90,6 @@ proof fn limit_is_reached(lots: [Lot], needs: [Count], shares: [Share], marks: [
   }
 
   sum_by_lot(lots, needs.size, shares, lot => Int(fits_marked(lot, marks)), lots.size)
-  sum_le(
-    shares,
-    share => if marks.get(share.requirement) == true { share.units } else { 0 },
-    share => if 0 <= share.lot < lots.size {
-      share.units * Int(fits_marked(lots[share.lot], marks))
-    } else {
-      0
-    },
-  )
   prove marked_units(shares, marks) <= marked_supply(lots, marks)
   sum_by_requirement(shares, r => Int(marks.get(r) != true), needs.size)
   all = range_list(0, needs.size)
@@ -122,10 +111,6 @@ proof fn limit_is_reached(lots: [Lot], needs: [Count], shares: [Share], marks: [
 proof fn sum_less(xs: [Int], f: fn(Int) -> Int, g: fn(Int) -> Int, at: Int) {
   require every x in xs { f(x) <= g(x) }, 0 <= at < xs.size, f(xs[at]) < g(xs[at])
   claim xs.sum(f) < xs.sum(g)
-
-  sum_without(xs, at, f)
-  sum_without(xs, at, g)
-  sum_le(xs.without(at), f, g)
 }
 
 spec fn both(a: [Bool], b: [Bool]) -> List<Bool> {
@@ -146,28 +131,15 @@ spec fn either(a: [Bool], b: [Bool]) -> List<Bool> {
   range_list(0, a.size).map(r => a.get(r) == true or b.get(r) == true)
 }
 
+// Two sets of marks can be traded for their intersection and their union, without raising the
+// limits.
 proof fn limits_combine(lots: [Lot], needs: [Count], a: [Bool], b: [Bool]) {
   require a.size == needs.size, b.size == needs.size
   claim marked_limit(lots, needs, both(a, b)) + marked_limit(lots, needs, either(a, b))
     <= marked_limit(lots, needs, a) + marked_limit(lots, needs, b)
 
-  prove every lot in lots {
-    (if fits_marked(lot, both(a, b)) { fits_marked(lot, a) and fits_marked(lot, b) })
-      and (if fits_marked(lot, either(a, b)) { fits_marked(lot, a) or fits_marked(lot, b) })
-  }
-
   prove marked_supply(lots, both(a, b)) + marked_supply(lots, either(a, b))
     <= marked_supply(lots, a) + marked_supply(lots, b)
-  prove unmarked_needs(needs, both(a, b)) + unmarked_needs(needs, either(a, b))
-    == unmarked_needs(needs, a) + unmarked_needs(needs, b)
-}
-
-proof fn limit_ignores_order(lots: [Lot], shuffled: [Lot], needs: [Count], marks: [Bool]) {
-  require is_permutation(lots, shuffled)
-  claim marked_supply(lots, marks) == marked_supply(shuffled, marks)
-  claim marked_limit(lots, needs, marks) == marked_limit(shuffled, needs, marks)
-
-  permutation_sum(lots, shuffled, lot => if fits_marked(lot, marks) { lot.quantity } else { 0 })
 }
 
 // What a unit of the lot is charged, if it goes to this requirement.
@@ -288,11 +260,6 @@ proof fn none_costs_less(
     lot => ceiling() - least_cost(distances, marks, cut, lot, marks.size),
     lots.size,
   )
-  prove every share in shares {
-    (if marks[share.requirement] { ceiling() * share.units } else { 0 })
-      <= share_cost(distances, marks, cut, lots, share)
-        + share.units * (ceiling() - least_cost(distances, marks, cut, lots[share.lot], marks.size))
-  }
 
   sums_cover(
     shares,
@@ -305,9 +272,6 @@ proof fn none_costs_less(
       0
     },
   )
-  prove every lot in lots {
-    fits_marked(lot, marks) or least_cost(distances, marks, cut, lot, marks.size) == ceiling()
-  }
 
   sums_split(
     lots,
@@ -365,42 +329,6 @@ proof fn settled_costs_least(
   prove every share in shares {
     share_cost(distances, marks, cut, lots, share)
       <= share.units * floor(distances, marks, cut, lots[share.lot])
-  } by {
-    if marks[share.requirement] {
-      nearest_costs_least(distances, marks, cut, lots[share.lot], share.requirement, is_scarce)
-    }
-  }
-
-  sum_le(
-    shares,
-    share => share_cost(distances, marks, cut, lots, share),
-    share => if 0 <= share.lot < lots.size {
-      share.units * floor(distances, marks, cut, lots[share.lot])
-    } else {
-      0
-    },
-  )
-}
-
-proof fn nearest_costs_least(
-  distances: [Distance],
-  marks: [Bool],
-  cut: Int,
-  lot: Lot,
-  holder: Int,
-  is_scarce: [Bool],
-) {
-  require is_nearest(lot, holder, is_scarce, distances), marks.get(holder) == true, lot.fits(holder)
-  require marks.size == distances.size,
-    is_scarce.size == marks.size,
-    every r, is_marked in marks { is_scarce[r] or not is_marked }
-  claim floor(distances, marks, cut, lot) == cost(distances, marks, cut, lot, holder)
-
-  prove cost(distances, marks, cut, lot, holder) <= ceiling()
-  prove every r in 0..marks.size {
-    if marks[r] and lot.fits(r) {
-      cost(distances, marks, cut, lot, holder) <= cost(distances, marks, cut, lot, r)
-    }
   }
 }
 
@@ -421,6 +349,8 @@ proof fn settled_pays_most_fees(
 
   sum_by_requirement(shares, r => fee(distances, marks, cut, r), marks.size)
   sum_by_requirement(other, r => fee(distances, marks, cut, r), marks.size)
+
+  // Where there's a fee, the settled shares already have all the units that there's room for.
   prove every r, need in needs {
     fee(distances, marks, cut, r) == 0
       or (fee(distances, marks, cut, r) > 0 and units_for(shares, r) >= need)
@@ -433,6 +363,7 @@ proof fn settled_pays_most_fees(
   )
 }
 
+// Settled shares cost the least and pay the most in fees, so they're charged the least.
 proof fn settled_is_charged_least(
   lots: [Lot],
   needs: [Count],
@@ -452,12 +383,12 @@ proof fn settled_is_charged_least(
 
   settled_costs_least(distances, marks, cut, lots, needs, shares, is_scarce)
   none_costs_less(distances, marks, cut, shuffled, other)
-  permutation_sum(lots, shuffled, lot => lot.quantity * floor(distances, marks, cut, lot))
   cost_is_charge_and_fee(distances, marks, cut, lots, shares)
   cost_is_charge_and_fee(distances, marks, cut, shuffled, other)
   settled_pays_most_fees(distances, marks, cut, lots, needs, shares, is_scarce, other)
 }
 
+// Moving the cut past a requirement changes the charge by that requirement's units.
 proof fn moving_the_cut(lots: [Lot], shares: [Share], marks: [Bool], r: Int) {
   require is_in_stock(lots, marks.size, shares), marks.get(r) == true
   claim total_charge(lots, shares, marks, r - 1)
@@ -481,12 +412,10 @@ proof fn same_units_for(
   // Both fill the most places, and the marks that they have in common show that too.
   marks = both(a.is_scarce, b.is_scarce)
   limits_combine(lots, needs, a.is_scarce, b.is_scarce)
-  limit_ignores_order(lots, shuffled, needs, a.is_scarce)
-  limit_ignores_order(lots, shuffled, needs, b.is_scarce)
-  limit_ignores_order(lots, shuffled, needs, marks)
-  limit_is_reached(lots, needs, a.shares, b.is_scarce)
   limit_is_reached(shuffled, needs, b.shares, a.is_scarce)
   limit_is_reached(lots, needs, a.shares, either(a.is_scarce, b.is_scarce))
+
+  // So in both, the marked requirements use up their lots, and the others are full.
   prove total_units(a.shares) == total_units(b.shares)
     and total_units(a.shares) >= marked_limit(lots, needs, marks)
   limit_is_reached(lots, needs, a.shares, marks)
