@@ -47,7 +47,8 @@ spec fn is_nearest(lot: Lot, holder: Int, is_scarce: [Bool], distances: [Distanc
   }
 }
 
-pub spec data Evidence { shares: List<Share>, is_scarce: List<Bool>, distances: List<Distance> }
+// A proposed assignment, and what the search offers to show that it's right.
+pub data Evidence { shares: List<Share>, is_scarce: List<Bool>, distances: List<Distance> }
 
 // The shares are valid, the marks show that they fill the most places, and they're settled.
 pub spec fn is_shown(lots: [Lot], needs: [Count], answer: Evidence) -> Bool {

@@ -409,15 +409,25 @@ proof fn same_units_for(
     0 <= r < needs.size
   claim units_for(a.shares, r) == units_for(b.shares, r)
 
+  // Both answers have a mark for each requirement.
+  prove a.is_scarce.size == needs.size and b.is_scarce.size == needs.size by {
+    unfold is_shown(lots, needs, a)
+    unfold is_shown(shuffled, needs, b)
+  }
+
   // Both fill the most places, and the marks that they have in common show that too.
   marks = both(a.is_scarce, b.is_scarce)
   limits_combine(lots, needs, a.is_scarce, b.is_scarce)
-  limit_is_reached(shuffled, needs, b.shares, a.is_scarce)
   limit_is_reached(lots, needs, a.shares, either(a.is_scarce, b.is_scarce))
 
+  // A limit doesn't depend on the order of the lots, so each answer is within the other's.
+  prove total_units(a.shares) == total_units(b.shares) by {
+    limit_is_reached(lots, needs, a.shares, b.is_scarce)
+    limit_is_reached(shuffled, needs, b.shares, a.is_scarce)
+  }
+
   // So in both, the marked requirements use up their lots, and the others are full.
-  prove total_units(a.shares) == total_units(b.shares)
-    and total_units(a.shares) >= marked_limit(lots, needs, marks)
+  prove total_units(a.shares) >= marked_limit(lots, needs, marks)
   limit_is_reached(lots, needs, a.shares, marks)
   limit_is_reached(shuffled, needs, b.shares, marks)
   if not marks[r] { return }
