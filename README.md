@@ -83,33 +83,46 @@ each requirement takes the next one's own items.
 
 ## What's proved, checked and tested
 
+The claims are on `check_groups` and `order_changes_no_lack`, in [fullset.stet](fullset.stet). They
+speak of your items, your checklist and the report, in words that
+[fullset_rules.stet](fullset_rules.stet) defines.
+
 **Checked on every call.** The search for an assignment isn't proved. Each of its answers goes
-through a check, and the call panics if that fails. It's proved that an answer which passes has
-these properties:
-- No item fills two places without reuse, or a place whose requirement doesn't accept it.
-- A group qualifies exactly when a valid assignment fills every place and it holds nothing forbidden.
-- Some assignment leaves just the reported shortfall, and none leaves less.
-- In the assignment chosen for a near miss, the requirements that go short keep both parts of the
-  rule above.
-- The group can supply the reported number of sets, and not one more.
+through a check, and the call panics if that fails. It's proved that any report which you do get has
+these properties, with or without reuse:
+- `placements` only uses the group's own items, and none that's forbidden. Each goes to a
+  requirement that accepts it, and is marked as a substitute exactly if it fails that requirement's
+  own test.
+- No unit fills two places, or with reuse, two places of one requirement. No place is filled twice.
+- A group qualifies exactly when its items can fill every place and it holds nothing forbidden. Its
+  placements then fill every place.
+- A near miss's placements leave just `shortfall` places unfilled, and no others could leave fewer.
+  `lacks` lists exactly those places, under the right names.
+- Without reuse, the requirements that go short keep both parts of the rule above.
+- A qualifying group can supply `sets` sets, and not one more. With reuse, that's counted as the
+  limit above says.
+- If the same items come in another order, each near miss is still one, and has the same `lacks`.
 
-Those are about the table that the search is given, which says how many units each item has,
-which requirements accept it, and which of those only take it as a substitute.
+**Proved,** for calls that don't panic:
+- Each item's key is in the report exactly once, and no other key is. Each group is judged on all
+  the items that have its key, and on no others.
+- `miss.forbidden` lists exactly the group's forbidden items that are in stock.
+- Near misses are ranked by shortfall, and then by their number of forbidden items.
+- A call fails exactly on the bad inputs above, and the error names a fault that the input has.
 
-**Proved,** for calls that return a report:
-- Without reuse, that table has each of a group's usable items once, with its quantity, and agrees
-  with the requirements' tests. With or without reuse, exactly the forbidden items in stock count
-  against the group. Both rely on a small helper that tries a list of tests, which is only tested.
-- Each item's key is in the report exactly once.
-- No near miss comes after one with a larger shortfall.
+**Where the proofs stop.** They say nothing of a call that panics or never ends. Generic code is
+only proved for the item types, keys and tests that this package gives it. So
+[proved.stet](proved.stet) gives it an item with any Int as its key, any quantity and any answers to
+the tests. To have the claims proved for your own types, put a claim on your function that calls
+`check_groups`.
 
-The proofs of generic code cover the item types, keys and tests that this package's own programs use.
+**Only tested:**
+- The search always ends, and passes the checks. That's tried on every way that three requirements
+  can treat three items, on some 100,000 drawn ones with up to 1,000 requirements, and on large
+  inputs with known answers.
+- Substitutes are used only when they help, groups that tie come in the order in which their keys
+  first appear, and no placement has a count of 0. Those are compared with a model that tries every
+  assignment, as are the properties above.
+- The wording of the errors.
 
-**Only tested,** against a model that tries every assignment, and on large inputs with known answers:
-- The search always ends, and passes the check.
-- Each item goes to its own group, and each group's verdict reaches the report unchanged.
-- The table is right when reuse is allowed.
-- `placements` and `lacks` describe the checked assignment, and the order of the items doesn't
-  change `lacks`.
-- Substitutes are used only when they help, ties are ranked as above, and just the bad inputs above
-  are refused.
+The times and memory above were measured by hand.

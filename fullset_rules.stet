@@ -1,7 +1,8 @@
-// Defines the words that the claims use. None of this is compiled, or calls the package's code.
+// Defines the words that the claims use. None of this is compiled, and it shares no helper with the
+// code. The one exception is `is_settled`, which is only there for `order_changes_no_lack` to use.
 //
 // The definitions that call a caller's function are opaque, since the prover would otherwise try
-// each function that a program stores, at every mention.
+// each function that a program stores, at every mention. The larger ones are opaque for speed.
 
 part of fullset
 

@@ -34,7 +34,7 @@ test "huge quantities go back to the requirements that they suit in one step" {
 }
 
 // These are too large for a model, but `best_assignment` panics unless its answer is a best one,
-// and is fair.
+// and is fair and settled.
 test "tight problems are solved, and the same places stay unfilled in any order" (seed: u64) {
   var rng = random.new(seed)
   needs = List<Count>.filled_by(1 + rng.below(30), _ => rng.below(9))
