@@ -206,6 +206,23 @@ test "a requirement gives up its own part if that lets the group qualify" {
     and group.placements.map(placement => placement.is_substitute) == [true, true]
 }
 
+test "two requirements don't get each other's own part as a substitute" {
+  requirements = [
+    sized("steel", "brass"),
+    sized("steel", "zinc"),
+    sized("zinc", "steel"),
+    sized("nylon", "zinc"),
+  ]
+
+  rows = in_either_order(["brass", "steel", "zinc", "zinc"].map(part => row("a", part, 1)))
+  placements = check_suppliers(rows, Checklist { requirements }).qualifying[0].placements
+  substitutes = placements.filter(placement => placement.is_substitute).map(placement => {
+    "{rows[placement.item].part} for {requirements[placement.requirement].name}"
+  })
+
+  expect substitutes.sorted() == ["brass for steel", "zinc for nylon"]
+}
+
 test "with reuse, a part serves its own requirement and is another's substitute too" {
   checklist = Checklist {
     requirements: [sized("20", "25"), sized("25", "30", 2)],
