@@ -56,6 +56,21 @@ fn random_sizes_case(edit rng: random.Rng) -> Case {
   Case { items, checklist: Checklist { requirements, quantity: quantity_of } }
 }
 
+// Makes one group that has an item for each line, which is often just one of the line's
+// substitutes. So it qualifies, though usually in several ways and only after rearranging.
+fn random_complete_case(edit rng: random.Rng) -> Case {
+  lines = List.filled_by(5, _ => List.filled_by(3, _ => rng.below(tag_count + 1)))
+  requirements = List.filled_by(lines.size, at => Requirement<Item> {
+    name: "need {at}",
+    test: has_tag(_, lines[at][0]),
+    substitutes: [has_tag(_, lines[at][1]), has_tag(_, lines[at][2])],
+  })
+
+  var items = lines.map(tags => Item { group: 0, tags: [tags[rng.below(3)]], quantity: 1 })
+  rng.shuffle(edit items)
+  Case { items, checklist: Checklist { requirements, quantity: quantity_of } }
+}
+
 fn Case.report(self) -> Report<Int> { check_groups(@items, item => item.group, @checklist) }
 
 fn accepts(requirement: Requirement<Item>, item: Item) -> Bool {
@@ -119,6 +134,32 @@ fn Case.shortfall(self, tallies: [List<Int>], sets: Int) -> Int {
   shortfalls.min() else panic("the empty tally is always there")
 }
 
+// Returns the fewest substitutes with which the group can fill this many places.
+fn Case.fewest_substitutes(self, group: Int, places: Int) -> Int {
+  requirements = @checklist.requirements
+  units = @units(group)
+  if @checklist.allows_reuse {
+    return places - requirements.sum(need => min(need.count, units.count(item => need.test(item))))
+  }
+
+  // The fewest for each tally that the items so far can reach.
+  var fewest = Map<List<Int>, Int>()
+  fewest[List.filled(requirements.size, 0)] = 0
+  for item in units {
+    for before in fewest.entry_list() {
+      for at, requirement in requirements {
+        if before.key[at] == requirement.count or not accepts(requirement, item) { continue }
+        substitutes = before.value + Int(not requirement.test(item))
+        edit least = fewest.get_or_insert(plus_one(before.key, at), substitutes)
+        least = min(least, substitutes)
+      }
+    }
+  }
+
+  counts = fewest.entry_list().filter(entry => entry.key.sum() == places).map(entry => entry.value)
+  counts.min() else panic("the group can fill that many places")
+}
+
 // Returns how many of an item's units a requirement can't have any more.
 fn Case.used(self, placements: [Placement], item: Int, requirement: Int) -> Int {
   placements
@@ -145,12 +186,14 @@ fn Case.expect_placed(self, group: Int, placements: [Placement], lacks: [fullset
   }
 }
 
-// Expects substitutes only if they fill more places, and never in place of a leftover that suits.
+// Expects no more substitutes than it takes, and never one in place of a leftover that suits.
 fn Case.expect_substitutes_needed(self, group: Int, placements: [Placement], shortfall: Int) {
   var strict = copy self
   for edit requirement in strict.checklist.requirements { requirement.substitutes = [] }
   substitutes = placements.filter(placement => placement.is_substitute)
   expect substitutes.is_empty() == (strict.shortfall(strict.tallies(group), 1) == shortfall)
+  expect substitutes.sum(placement => placement.count)
+    == @fewest_substitutes(group, placements.sum(placement => placement.count))
 
   for at, item in @items {
     if item.group != group or @is_forbidden(item) { continue }
@@ -227,6 +270,11 @@ test "reports agree with trying every assignment" (seed: u64) {
 test "reports on checklists that take a larger size agree with the model too" (seed: u64) {
   var rng = random.new(seed)
   for _ in 0..10 { random_sizes_case(edit rng).expect_model() }
+}
+
+test "reports on groups that qualify in several ways agree with the model too" (seed: u64) {
+  var rng = random.new(seed)
+  for _ in 0..10 { random_complete_case(edit rng).expect_model() }
 }
 
 test "the order of the items changes no verdict, count of sets or lack" (seed: u64) {
