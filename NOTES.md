@@ -27,8 +27,6 @@ None.
 - A group exists only if some item has its key, so an empty list gives an empty report.
 - An item whose quantity is 0 makes its group appear, but fills nothing and is never forbidden.
 - A requirement with a count of 0 is always met. It doesn't forbid anything.
-- A requirement never gets a substitute while an item that passes its own test is left over. A group
-  that needs substitutes may still use more of them than the fewest possible.
 - Where several answers keep rule 7, any of them will do.
 - Which of several equally good items is placed depends on their order.
 - Requirements may share a name. A lack or a placement tells them apart by index.

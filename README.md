@@ -48,7 +48,7 @@ the item goes. [demo/main.stet](demo/main.stet) adds stock levels, substitutes a
 | You set | Default | What it means |
 |-|-|-|
 | `Requirement.count` | 1 | How many places the requirement has. |
-| `Requirement.substitutes` | none | Tests for items that will do instead. A group uses substitutes only if they let it fill more places. |
+| `Requirement.substitutes` | none | Tests for items that will do instead. A group uses substitutes only if they let it fill more places, and then as few as it can. |
 | `Checklist.forbidden` | none | Tests for items that keep their group from qualifying. Such an item fills no place. |
 | `Checklist.allows_reuse` | false | An item may count toward several requirements, though only once toward each. |
 | `Checklist.quantity` | 1 for each item | How many identical units an item stands for, as a row of stock does. |
@@ -78,7 +78,7 @@ a group's quantities add up to more than an Int can hold.
 
 Each item is tried against each requirement. On one core, a million items and 20 requirements take
 about a second and 350 MB, in one group that needs much rearranging. Large quantities cost nothing extra.
-A near miss of that size can take about five seconds if it has long chains of substitutes, in which
+A group of that size can take about five seconds if it has long chains of substitutes, in which
 each requirement takes the next one's own items.
 
 ## What's proved, checked and tested
@@ -120,9 +120,9 @@ the tests. To have the claims proved for your own types, put a claim on your fun
 - The search always ends, and passes the checks. That's tried on every way that three requirements
   can treat three items, on some 100,000 drawn ones with up to 1,000 requirements, and on large
   inputs with known answers.
-- Substitutes are used only when they help, groups that tie come in the order in which their keys
-  first appear, and no placement has a count of 0. Those are compared with a model that tries every
-  assignment, as are the properties above.
+- A group's placements use the fewest substitutes, groups that tie come in the order in which their
+  keys first appear, and no placement has a count of 0. Those are compared with a model that tries
+  every assignment, as are the properties above.
 - The wording of the errors.
 
 The times and memory above were measured by hand.

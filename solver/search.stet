@@ -29,31 +29,29 @@ type Demand {
   used_up: Size = 0,
   // No chain from here leads to a spare unit, so later searches needn't look.
   is_scarce: Bool = false,
-  // What it would pay for a lot that suits it, once there's bidding.
+  // What it would pay for a lot that suits it, if there's bidding.
   bid: Count = 0,
 }
 
-type Search { stocks: List<Stock>, demands: List<Demand>, is_bidding: Bool = false }
+type Search { stocks: List<Stock>, demands: List<Demand>, is_bidding: Bool }
 
-// Fills the most places, with no care for which requirements go short.
+// Fills the most places, with no care for substitutes or for which requirements go short.
 pub fn propose(lots: [Lot], needs: [Count]) -> Proposal {
-  search = Search.run(lots, needs)
+  var search = Search.new(lots, needs, is_bidding: false)
+  search.fill_all()
   Proposal { shares: search.shares(), is_scarce: search.scarce_marks() }
 }
 
-// Requirements are filled in order, first without substitutes and then with them, and one that
-// gives up a unit always gets another. So substitutes are only used if they fill more places.
-fn Search.run(lots: [Lot], needs: [Count]) -> Search {
+fn Search.new(lots: [Lot], needs: [Count], is_bidding: Bool) -> Search {
   var search = Search {
     stocks: lots.map(lot => Stock { spare: lot.quantity }),
     demands: needs.map(need => Demand { unfilled: need }),
+    is_bidding,
   }
 
   for at, lot in lots { search.offer(at, lot.suits) }
   for edit demand in search.demands { demand.suited = demand.candidates.size }
-  search.fill_all()
   for at, lot in lots { search.offer(at, lot.stands_in_for) }
-  search.fill_all()
   search
 }
 
@@ -64,7 +62,7 @@ fn Search.offer(edit self, lot: Int, requirements: [Int]) {
 }
 
 fn Search.fill_all(edit self) {
-  // Offers or higher bids since the last round may have opened new chains.
+  // Higher bids since the last round may have opened new chains.
   for edit demand in @demands { demand.is_scarce = false }
   for requirement in 0..@demands.size { @fill(requirement) }
 }

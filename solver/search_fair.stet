@@ -1,6 +1,6 @@
-// Decides which requirements go short, by sharing out again the units that they compete for.
+// Decides where substitutes are used, and which requirements go short.
 //
-// Of the ways to place all those units, it finds one with the fewest substitutes, and of those, the
+// Of the ways to fill the most places, it finds one with the fewest substitutes, and of those, the
 // one that most favors the earlier requirements. That's fair, since handing a unit to a requirement
 // with a better right to it would improve on one or the other. It also leaves no choice of which
 // places stay unfilled, so the order of the lots can't matter.
@@ -11,47 +11,19 @@
 
 part of search
 
-// Fills the most places, and leaves the right requirements short. The distances should show that
-// the assignment is settled.
+// Fills the most places with the fewest substitutes, and leaves the right requirements short. The
+// distances should show that the assignment is settled.
 pub fn propose_fair(lots: [Lot], needs: [Count]) -> (Proposal, List<Distance>) {
-  var search = Search.run(lots, needs)
-  is_scarce = search.scarce_marks()
-
-  // Without substitutes, filling the requirements in order has already favored the earlier ones.
-  if is_scarce.has(true) and search.uses_substitutes(lots) {
-    search.release_scarce()
-    search.is_bidding = true
+  var search = Search.new(lots, needs, is_bidding: true)
+  loop {
     search.fill_all()
-    while search.reach() is some(reach) {
-      search.raise_bids(reach)
-      search.fill_all()
+    reach = search.reach()
+    if reach.spare == out_of_reach {
+      is_scarce = reach.requirements.map(rise => rise != out_of_reach)
+      return (Proposal { shares: search.shares(), is_scarce }, search.distances())
     }
-  }
 
-  (Proposal { shares: search.shares(), is_scarce }, search.distances())
-}
-
-fn Search.uses_substitutes(self, lots: [Lot]) -> Bool {
-  for lot, stock in @stocks {
-    if lots[lot].stands_in_for.any(requirement => stock.held_by(requirement) > 0) { return true }
-  }
-
-  false
-}
-
-// Takes back all that the scarce requirements hold. That's every unit that fits any of them, so
-// sharing those out again can't disturb the other requirements.
-fn Search.release_scarce(edit self) {
-  for requirement in 0..@demands.size {
-    edit demand = @demands[requirement]
-    if not demand.is_scarce { continue }
-    demand.used_up = 0
-    for lot in demand.candidates {
-      edit stock = @stocks[lot]
-      units = stock.release(requirement, stock.held_by(requirement))
-      stock.spare += units
-      demand.unfilled += units
-    }
+    search.raise_bids(reach)
   }
 }
 
@@ -74,8 +46,9 @@ type Reach { spare: Int, requirements: List<Int> }
 
 const out_of_reach = Int.max_value()
 
-// Returns none if no rise would fill another place. This is Dijkstra's algorithm, over the gaps.
-fn Search.reach(self) -> Reach? {
+// This is Dijkstra's algorithm, over the gaps. If no rise would fill another place, the
+// requirements that it reaches are the scarce ones.
+fn Search.reach(self) -> Reach {
   var reach = Reach { spare: out_of_reach, requirements: List.filled(@demands.size, out_of_reach) }
   var queue = Heap<(Int, Int)>()
   for requirement, demand in @demands {
@@ -97,7 +70,7 @@ fn Search.reach(self) -> Reach? {
     }
   }
 
-  if reach.spare == out_of_reach { none } else { reach }
+  reach
 }
 
 fn is_nearer(a: (Int, Int), b: (Int, Int)) -> Bool { a < b }
