@@ -1,10 +1,13 @@
-// Checks large inputs whose answers are known, and prints how long each took.
+// Checks large inputs whose answers are known, and prints how long each took. None should take much
+// more than a second when optimized, and one that takes 30 is stopped.
 
 import fullset { Checklist, Lack, Report, Requirement, check_groups }
 import random
+import tasks
 
 data Item { group: Int, tags: List<Int> }
 data WrongAnswer { title: Text }
+data Stopped { title: Text, why: Text }
 
 fn has_tag(item: Item, tag: Int) -> Bool { item.tags.has(tag) }
 
@@ -39,6 +42,22 @@ fn run_sizes(title: Str, size_count: Int, count: Int) {
   })
 }
 
+fn is_at_least(item: Item, grade: Int) -> Bool { item.tags[0] >= grade }
+
+// Each requirement asks for an item of its grade or better. The grades come in no order, and there
+// are equally many items of each, so the most sets leave every item with its own grade.
+fn run_grades(title: Str, grade_count: Int, sets: Int) {
+  var rng = random.new(1)
+  var items = List.filled_by(grade_count * sets, at => Item { group: 0, tags: [at % grade_count] })
+  rng.shuffle(edit items)
+  requirements = List.filled_by(grade_count, grade => Requirement<Item> {
+    name: "{grade}",
+    test: is_at_least(_, grade),
+  })
+
+  run_requirements(title, items, requirements, report => has_sets(report, sets))
+}
+
 fn run_requirements(
   title: Str,
   items: [Item],
@@ -46,7 +65,15 @@ fn run_requirements(
   is_right: fn(Report<Int>) -> Bool,
 ) {
   start = Clock.monotonic()
-  report = check_groups(items, item => item.group, Checklist { requirements })
+  checklist = Checklist { requirements }
+  limits = tasks.Limits { cpu: :total(30s) }
+  report = tasks.isolated(
+    limits: limits,
+    () => check_groups(items, item => item.group, checklist),
+  ) catch tasks.StopReport(why) {
+    fail Stopped { title, why: "{why}" }
+  }
+
   Console.print("{title}: {Clock.monotonic() - start}")
   if not is_right(report) { fail WrongAnswer { title } }
 }
@@ -114,6 +141,9 @@ fn main() {
   graded =
     List.filled_by(10_000, at => Item { group: 0, tags: List.filled_by(500 - at / 20, tag => tag) })
   run("500 grades", graded, 500, 20, report => has_sets(report, 1))
+
+  run_grades("100,000 items in 100 grades, in no order", 100, 1000)
+  run_grades("a million items in 20 grades, in no order", 20, 50_000)
 
   run_sizes("a near miss of a million items in 20 sizes", 20, 50_001)
   run_sizes("a near miss of 90,000 items in 300 sizes", 300, 301)
