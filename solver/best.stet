@@ -17,7 +17,7 @@ pub data Assignment {
   is_scarce: List<Bool>,
 }
 
-// The needs have to add up to an Int.
+// The needs have to add up to an Int, and so do the quantities of lots that are alike.
 pub fn best_assignment(lots: [Lot], needs: [Count]) -> Assignment {
   claim is_best(lots, needs, result.shares)
   claim is_fair(lots, needs, result.shares)

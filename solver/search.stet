@@ -3,7 +3,7 @@
 // A requirement first takes the spare units that fit it. If it still has unfilled places, it looks
 // for a chain of requirements in which each can take units from the next, and the last can make up
 // its loss from spare ones. This is a maximum flow by shortest augmenting paths, except that a path
-// runs from requirement to requirement, so one path moves the units of any number of lots.
+// runs from requirement to requirement, so one path moves the units of any number of stocks.
 
 part search_fair
 
@@ -13,15 +13,23 @@ import ./settled { Distance }
 // An assignment, and the marks with which `fill_limit` should show that it's a best one.
 pub data Proposal { shares: List<Share>, is_scarce: List<Bool> }
 
-// The units that a requirement has taken from a lot.
+// The units that a requirement has taken from a stock.
 type Holding { requirement: Int, units: Count }
 
-// The price is the highest bid for the lot, and is 0 for as long as a unit is spare.
-type Stock { spare: Count, holdings: List<Holding> = [], price: Count = 0 }
+// The units of all the lots that fit the same requirements on the same terms. Any of them is as
+// good as another, and even a large group usually has few such kinds.
+type Stock {
+  suits: [Int],
+  stands_in_for: [Int],
+  spare: Count = 0,
+  holdings: List<Holding> = [],
+  // The highest bid, which is 0 for as long as a unit is spare.
+  price: Count = 0,
+}
 
 type Demand {
   unfilled: Count,
-  // The lots that fit, in the order in which they're taken.
+  // The stocks that fit, in the order in which they're taken.
   candidates: List<Int> = [],
   // How many of the first candidates suit it. The rest are substitutes.
   suited: Size = 0,
@@ -29,36 +37,48 @@ type Demand {
   used_up: Size = 0,
   // No chain from here leads to a spare unit, so later searches needn't look.
   is_scarce: Bool = false,
-  // What it would pay for a lot that suits it, if there's bidding.
+  // What it would pay for a stock that suits it, if there's bidding.
   bid: Count = 0,
 }
 
-type Search { stocks: List<Stock>, demands: List<Demand>, is_bidding: Bool }
+type Search {
+  lots: [Lot],
+  // For each lot, the stock that it's a part of.
+  stock_of: List<Int>,
+  stocks: List<Stock>,
+  demands: List<Demand>,
+  is_bidding: Bool,
+}
 
 // Fills the most places, with no care for substitutes or for which requirements go short.
 pub fn propose(lots: [Lot], needs: [Count]) -> Proposal {
   var search = Search.new(lots, needs, is_bidding: false)
   search.fill_all()
-  Proposal { shares: search.shares(), is_scarce: search.scarce_marks() }
+  is_scarce = search.demands.map(demand => demand.is_scarce)
+  Proposal { shares: search.into_shares(), is_scarce }
 }
 
 fn Search.new(lots: [Lot], needs: [Count], is_bidding: Bool) -> Search {
-  var search = Search {
-    stocks: lots.map(lot => Stock { spare: lot.quantity }),
-    demands: needs.map(need => Demand { unfilled: need }),
-    is_bidding,
+  var stocks = List<Stock>(), stock_of = List<Int>(), kinds = Map<([Int], [Int]), Int>()
+  for lot in lots {
+    stock = kinds.get_or_insert((lot.suits[..], lot.stands_in_for[..]), stocks.size)
+    if stock == stocks.size {
+      stocks.push(Stock { suits: lot.suits, stands_in_for: lot.stands_in_for })
+    }
+
+    stocks[stock].spare += lot.quantity
+    stock_of.push(stock)
   }
 
-  for at, lot in lots { search.offer(at, lot.suits) }
-  for edit demand in search.demands { demand.suited = demand.candidates.size }
-  for at, lot in lots { search.offer(at, lot.stands_in_for) }
-  search
+  var demands = needs.map(need => Demand { unfilled: need })
+  for at, stock in stocks { offer(edit demands, at, stock.suits) }
+  for edit demand in demands { demand.suited = demand.candidates.size }
+  for at, stock in stocks { offer(edit demands, at, stock.stands_in_for) }
+  Search { lots, stock_of, stocks, demands, is_bidding }
 }
 
-fn Search.scarce_marks(self) -> List<Bool> { @demands.map(demand => demand.is_scarce) }
-
-fn Search.offer(edit self, lot: Int, requirements: [Int]) {
-  for requirement in requirements { @demands[requirement].candidates.push(lot) }
+fn offer(edit demands: [Demand], stock: Int, requirements: [Int]) {
+  for requirement in requirements { demands[requirement].candidates.push(stock) }
 }
 
 fn Search.fill_all(edit self) {
@@ -90,9 +110,9 @@ fn Search.find_chain(edit self, start: Int) -> List<Int>? {
   while queue.pop_front() is some(taker) {
     for at in 0..@demands[taker].candidates.size {
       if @is_priced_out(taker, at) { continue }
-      lot = @demands[taker].candidates[at]
-      for holding in 0..@stocks[lot].holdings.size {
-        giver = @stocks[lot].holdings[holding].requirement
+      stock = @demands[taker].candidates[at]
+      for holding in 0..@stocks[stock].holdings.size {
+        giver = @stocks[stock].holdings[holding].requirement
         if giver == taker or @demands[giver].is_scarce or takers.has(giver) { continue }
         takers[giver] = taker
         if @next_spare(giver) is not none { return chain_to(giver, takers) }
@@ -112,12 +132,13 @@ fn chain_to(last: Int, takers: Map<Int, Int?>) -> List<Int> {
   chain
 }
 
-// Returns the first lot that fits the requirement and has a spare unit, unless it bids too little.
+// Returns the first stock that fits the requirement and has a spare unit, unless it bids too
+// little.
 fn Search.next_spare(edit self, requirement: Int) -> Int? {
   edit demand = @demands[requirement]
-  while demand.candidates.get(demand.used_up) is some(lot) {
-    if @stocks[lot].spare > 0 {
-      return if @is_priced_out(requirement, demand.used_up) { none } else { lot }
+  while demand.candidates.get(demand.used_up) is some(stock) {
+    if @stocks[stock].spare > 0 {
+      return if @is_priced_out(requirement, demand.used_up) { none } else { stock }
     }
 
     demand.used_up += 1
@@ -129,11 +150,10 @@ fn Search.next_spare(edit self, requirement: Int) -> Int? {
 // Gives a requirement up to `wanted` spare units, and returns how many it got.
 fn Search.take_spare(edit self, requirement: Int, wanted: Count) -> Count {
   var left = wanted
-  while left > 0 and @next_spare(requirement) is some(lot) {
-    edit stock = @stocks[lot]
-    units = min(left, stock.spare)
-    stock.spare -= units
-    stock.hold(requirement, units)
+  while left > 0 and @next_spare(requirement) is some(stock) {
+    units = min(left, @stocks[stock].spare)
+    @stocks[stock].spare -= units
+    @stocks[stock].hold(requirement, units)
     left -= units
   }
 
@@ -143,9 +163,9 @@ fn Search.take_spare(edit self, requirement: Int, wanted: Count) -> Count {
 // Returns how many of the giver's units the taker may take, counting no further than `wanted`.
 fn Search.movable(self, giver: Int, taker: Int, wanted: Count) -> Count {
   var left = wanted
-  for at, lot in @demands[taker].candidates {
+  for at, stock in @demands[taker].candidates {
     if @is_priced_out(taker, at) { continue }
-    left -= min(left, @stocks[lot].held_by(giver))
+    left -= min(left, @stocks[stock].held_by(giver))
     if left == 0 { break }
   }
 
@@ -155,21 +175,24 @@ fn Search.movable(self, giver: Int, taker: Int, wanted: Count) -> Count {
 // Moves units from the giver to the taker. There have to be that many that are `movable`.
 fn Search.move(edit self, giver: Int, taker: Int, count: Count) {
   var left = count
-  for at, lot in @demands[taker].candidates {
+  for at, stock in @demands[taker].candidates {
     if @is_priced_out(taker, at) { continue }
-    edit stock = @stocks[lot]
-    units = stock.release(giver, left)
-    if units > 0 { stock.hold(taker, units) }
+    units = @stocks[stock].release(giver, left)
+    if units > 0 { @stocks[stock].hold(taker, units) }
     left -= units
     if left == 0 { break }
   }
 }
 
-fn Search.shares(self) -> List<Share> {
+// Splits what's held of each stock among its lots, using up the earlier ones first.
+fn Search.into_shares(take self) -> List<Share> {
   var shares = List<Share>()
-  for lot, stock in @stocks {
-    for holding in stock.holdings {
-      shares.push(Share { lot, requirement: holding.requirement, units: holding.units })
+  for lot, stock in @stock_of {
+    var left = @lots[lot].quantity
+    while left > 0 and @stocks[stock].holdings.first()?.requirement is some(requirement) {
+      units = @stocks[stock].release(requirement, left)
+      shares.push(Share { lot, requirement, units })
+      left -= units
     }
   }
 

@@ -6,8 +6,9 @@
 // places stay unfilled, so the order of the lots can't matter.
 //
 // The chains that add the fewest substitutes have to go first, and bids pick those out (the
-// Hungarian method). A requirement bids one less for a substitute than for a lot that suits it, and
-// only a lot's highest bidders may take or hold its units. When no chain is open, the bids rise.
+// Hungarian method). A requirement bids one less for a substitute than for a stock that suits it,
+// and only a stock's highest bidders may take or hold its units. When no chain is open, the bids
+// rise.
 
 part of search
 
@@ -20,7 +21,8 @@ pub fn propose_fair(lots: [Lot], needs: [Count]) -> (Proposal, List<Distance>) {
     reach = search.reach()
     if reach.spare == out_of_reach {
       is_scarce = reach.requirements.map(rise => rise != out_of_reach)
-      return (Proposal { shares: search.shares(), is_scarce }, search.distances())
+      distances = search.distances()
+      return (Proposal { shares: search.into_shares(), is_scarce }, distances)
     }
 
     search.raise_bids(reach)
@@ -30,7 +32,7 @@ pub fn propose_fair(lots: [Lot], needs: [Count]) -> (Proposal, List<Distance>) {
 // Here and below, `at` is an index into the requirement's candidates.
 fn Demand.bid_for(self, at: Int) -> Int { @bid - Int(at >= @suited) }
 
-// Returns how far a requirement's bid is below a lot's price.
+// Returns how far a requirement's bid is below a stock's price.
 fn Search.gap(self, requirement: Int, at: Int) -> Count {
   demand = @demands[requirement]
   @stocks[demand.candidates[at]].price - demand.bid_for(at)
@@ -59,10 +61,10 @@ fn Search.reach(self) -> Reach {
 
   while queue.pop(is_nearer) is some((rise, taker)) and rise < reach.spare {
     if rise > reach.requirements[taker] { continue }
-    for at, lot in @demands[taker].candidates {
+    for at, stock in @demands[taker].candidates {
       further = rise + @gap(taker, at)
-      if @stocks[lot].spare > 0 { reach.spare = min(reach.spare, further) }
-      for holding in @stocks[lot].holdings {
+      if @stocks[stock].spare > 0 { reach.spare = min(reach.spare, further) }
+      for holding in @stocks[stock].holdings {
         if further >= reach.requirements[holding.requirement] { continue }
         reach.requirements[holding.requirement] = further
         queue.push((further, holding.requirement), is_nearer)
@@ -82,8 +84,8 @@ fn Search.raise_bids(edit self, reach: Reach) {
     if rise >= reach.spare { continue }
     edit demand = @demands[requirement]
     demand.bid += reach.spare - rise
-    for at, lot in demand.candidates {
-      @stocks[lot].price = max(@stocks[lot].price, demand.bid_for(at))
+    for at, stock in demand.candidates {
+      @stocks[stock].price = max(@stocks[stock].price, demand.bid_for(at))
     }
   }
 }
@@ -102,9 +104,9 @@ fn Search.distances(self) -> List<Distance> {
     distances[start].start = start
     takers.push(start)
     while takers.pop() is some(taker) {
-      for at, lot in @demands[taker].candidates {
+      for at, stock in @demands[taker].candidates {
         if @gap(taker, at) > 0 { continue }
-        for holding in @stocks[lot].holdings {
+        for holding in @stocks[stock].holdings {
           if distances[holding.requirement].start != unreached { continue }
           distances[holding.requirement].start = start
           takers.push(holding.requirement)
