@@ -77,9 +77,10 @@ though they can't form two separate crews.
 a group's quantities add up to more than an Int can hold.
 
 Each item is tried against each requirement. On one core, a million items and 20 requirements take
-about a second and 350 MB, in one group that needs much rearranging. Large quantities cost nothing extra.
-A group of that size can take about five seconds if it has long chains of substitutes, in which
-each requirement takes the next one's own items.
+under a second and about 300 MB, in one group that needs much rearranging. Items that pass the same
+tests are rearranged together, so if few are alike, it can take five seconds and 700 MB. Large
+quantities cost little extra. With reuse, allow about 130 bytes for each item and each requirement
+that accepts it, which is 2.6 GB if all 20 accept all the items.
 
 ## What's proved, checked and tested
 
@@ -123,6 +124,7 @@ the tests. To have the claims proved for your own types, put a claim on your fun
 - A group's placements use the fewest substitutes, groups that tie come in the order in which their
   keys first appear, and no placement has a count of 0. Those are compared with a model that tries
   every assignment, as are the properties above.
+- Rearranging doesn't dwarf the time that it takes to try the items.
 - The wording of the errors.
 
 The times and memory above were measured by hand.

@@ -2,8 +2,11 @@
 //
 // A requirement first takes the spare units that fit it. If it still has unfilled places, it looks
 // for a chain of requirements in which each can take units from the next, and the last can make up
-// its loss from spare ones. This is a maximum flow by shortest augmenting paths, except that a path
-// runs from requirement to requirement, so one path moves the units of any number of stocks.
+// its loss from spare ones. This is a maximum flow by shortest augmenting paths.
+//
+// A group may need a great many chains, so they aren't each sought afresh. A requirement remembers
+// its depth, which is how far it is from a spare unit, and a chain just goes from each requirement
+// to a shallower one.
 
 part search_fair
 
@@ -33,13 +36,18 @@ type Demand {
   candidates: List<Int> = [],
   // How many of the first candidates suit it. The rest are substitutes.
   suited: Size = 0,
-  // How many of the first candidates have nothing spare. No chain makes a unit spare again.
-  used_up: Size = 0,
-  // No chain from here leads to a spare unit, so later searches needn't look.
-  is_scarce: Bool = false,
+  // No chain from here has fewer links than this. Moving units along one never lowers a depth.
+  depth: Count = out_of_reach,
+  // How many of the first candidates are known to start no chain that's so short.
+  tried: Size = 0,
   // What it would pay for a stock that suits it, if there's bidding.
   bid: Count = 0,
 }
+
+const out_of_reach = Int.max_value()
+
+// A step of a chain. The taker gets units of a stock from the giver, or else spare ones.
+type Link { taker: Int, stock: Int, giver: Int? }
 
 type Search {
   lots: [Lot],
@@ -48,13 +56,15 @@ type Search {
   stocks: List<Stock>,
   demands: List<Demand>,
   is_bidding: Bool,
+  // How much more work may go into raising single depths, before it's cheaper to measure them all.
+  patience: Int = 0,
 }
 
 // Fills the most places, with no care for substitutes or for which requirements go short.
 pub fn propose(lots: [Lot], needs: [Count]) -> Proposal {
   var search = Search.new(lots, needs, is_bidding: false)
   search.fill_all()
-  is_scarce = search.demands.map(demand => demand.is_scarce)
+  is_scarce = search.reach().scarce_marks()
   Proposal { shares: search.into_shares(), is_scarce }
 }
 
@@ -81,108 +91,121 @@ fn offer(edit demands: [Demand], stock: Int, requirements: [Int]) {
   for requirement in requirements { demands[requirement].candidates.push(stock) }
 }
 
+// Fills the requirements in order. One that gives up a unit always gets another.
 fn Search.fill_all(edit self) {
-  // Higher bids since the last round may have opened new chains.
-  for edit demand in @demands { demand.is_scarce = false }
+  @measure_depths()
   for requirement in 0..@demands.size { @fill(requirement) }
 }
 
-fn Search.fill(edit self, requirement: Int) {
-  while @demands[requirement].unfilled > 0 {
-    chain = @find_chain(requirement) else return
-    var units = @demands[requirement].unfilled
-    for at in 1..chain.size { units = @movable(chain[at], chain[at - 1], units) }
-    units = @take_spare(chain[chain.size - 1], units)
-    for at in reverse 1..chain.size { @move(chain[at], chain[at - 1], units) }
-    @demands[requirement].unfilled -= units
+fn Search.fill(edit self, start: Int) {
+  var chain = List<Link>()
+  while @demands[start].unfilled > 0 and @demands[start].depth != out_of_reach {
+    taker = chain.last()?.giver else start
+    if @next_link(taker) is some(link) {
+      chain.push(link)
+      if link.giver is none {
+        @move_along(chain)
+        chain.clear()
+      }
+    } else if @patience > 0 {
+      @deepen(taker)
+      _ = chain.pop()
+    } else {
+      // Requirements that can only take from one another would otherwise go on deepening in turn.
+      @measure_depths()
+      chain.clear()
+    }
   }
 }
 
-// Returns a shortest chain from `start` to a requirement that a spare unit fits. If there's none,
-// it marks all the requirements that it reached as scarce.
-fn Search.find_chain(edit self, start: Int) -> List<Int>? {
-  if @next_spare(start) is not none { return [start] }
-
-  // For each requirement that has been reached, the one that would take units from it.
-  var takers = Map<Int, Int?>(), queue = Deque<Int>()
-  takers[start] = none
-  queue.push_back(start)
-  while queue.pop_front() is some(taker) {
-    for at in 0..@demands[taker].candidates.size {
-      if @is_priced_out(taker, at) { continue }
-      stock = @demands[taker].candidates[at]
-      for holding in 0..@stocks[stock].holdings.size {
-        giver = @stocks[stock].holdings[holding].requirement
-        if giver == taker or @demands[giver].is_scarce or takers.has(giver) { continue }
-        takers[giver] = taker
-        if @next_spare(giver) is not none { return chain_to(giver, takers) }
-        queue.push_back(giver)
+// Returns a way for the taker to get a spare unit, or one that a shallower requirement holds.
+fn Search.next_link(edit self, taker: Int) -> Link? {
+  while @demands[taker].candidates.get(@demands[taker].tried) is some(stock) {
+    if not @is_priced_out(taker, @demands[taker].tried) {
+      if @stocks[stock].spare > 0 { return Link { taker, stock, giver: none } }
+      for holding in @stocks[stock].holdings {
+        giver = holding.requirement
+        if @demands[giver].depth < @demands[taker].depth { return Link { taker, stock, giver } }
       }
     }
+
+    @demands[taker].tried += 1
   }
 
-  for requirement, _ in takers { @demands[requirement].is_scarce = true }
   none
 }
 
-fn chain_to(last: Int, takers: Map<Int, Int?>) -> List<Int> {
-  var chain: List<Int> = [last]
-  while takers[chain[chain.size - 1]] is some(taker) { chain.push(taker) }
-  chain.reverse()
-  chain
+// Gives the chain's first taker as many units as every link can pass on.
+fn Search.move_along(edit self, chain: [Link]) {
+  start = chain[0].taker
+  var units = @demands[start].unfilled
+  for link in chain {
+    stock = @stocks[link.stock]
+    units = min(units, if link.giver is some(giver) { stock.held_by(giver) } else { stock.spare })
+  }
+
+  for link in chain {
+    edit stock = @stocks[link.stock]
+    if link.giver is some(giver) { _ = stock.release(giver, units) } else { stock.spare -= units }
+    stock.hold(link.taker, units)
+  }
+
+  @demands[start].unfilled -= units
 }
 
-// Returns the first stock that fits the requirement and has a spare unit, unless it bids too
-// little.
-fn Search.next_spare(edit self, requirement: Int) -> Int? {
-  edit demand = @demands[requirement]
-  while demand.candidates.get(demand.used_up) is some(stock) {
-    if @stocks[stock].spare > 0 {
-      return if @is_priced_out(requirement, demand.used_up) { none } else { stock }
+// Puts a taker that has no link left just below the shallowest requirement that it could take from.
+fn Search.deepen(edit self, taker: Int) {
+  var least = out_of_reach
+  for at, stock in @demands[taker].candidates {
+    if @is_priced_out(taker, at) { continue }
+    for holding in @stocks[stock].holdings {
+      if holding.requirement != taker { least = min(least, @demands[holding.requirement].depth) }
     }
-
-    demand.used_up += 1
   }
 
-  none
+  @demands[taker].set_depth(if least == out_of_reach { out_of_reach } else { least + 1 })
+  @patience -= @demands[taker].work()
 }
 
-// Gives a requirement up to `wanted` spare units, and returns how many it got.
-fn Search.take_spare(edit self, requirement: Int, wanted: Count) -> Count {
-  var left = wanted
-  while left > 0 and @next_spare(requirement) is some(stock) {
-    units = min(left, @stocks[stock].spare)
-    @stocks[stock].spare -= units
-    @stocks[stock].hold(requirement, units)
-    left -= units
+// Makes every depth exact, by a breadth-first search from the spare units.
+fn Search.measure_depths(edit self) {
+  @patience = @demands.sum(demand => demand.work())
+  for edit demand in @demands { demand.set_depth(out_of_reach) }
+  var givers = Deque<Int>(), is_seen = @stocks.map(stock => stock.spare > 0)
+  for stock, has_spare in is_seen {
+    if has_spare { @measure_takers(stock, 1, edit givers) }
   }
 
-  wanted - left
-}
-
-// Returns how many of the giver's units the taker may take, counting no further than `wanted`.
-fn Search.movable(self, giver: Int, taker: Int, wanted: Count) -> Count {
-  var left = wanted
-  for at, stock in @demands[taker].candidates {
-    if @is_priced_out(taker, at) { continue }
-    left -= min(left, @stocks[stock].held_by(giver))
-    if left == 0 { break }
-  }
-
-  wanted - left
-}
-
-// Moves units from the giver to the taker. There have to be that many that are `movable`.
-fn Search.move(edit self, giver: Int, taker: Int, count: Count) {
-  var left = count
-  for at, stock in @demands[taker].candidates {
-    if @is_priced_out(taker, at) { continue }
-    units = @stocks[stock].release(giver, left)
-    if units > 0 { @stocks[stock].hold(taker, units) }
-    left -= units
-    if left == 0 { break }
+  while givers.pop_front() is some(giver) {
+    for at in 0..@demands[giver].candidates.size {
+      stock = @demands[giver].candidates[at]
+      if is_seen[stock] or @stocks[stock].held_by(giver) == 0 { continue }
+      is_seen[stock] = true
+      @measure_takers(stock, @demands[giver].depth + 1, edit givers)
+    }
   }
 }
+
+// Gives a depth to each requirement that may take from the stock and has none yet, and queues it.
+fn Search.measure_takers(edit self, stock: Int, depth: Count, edit queue: Deque<Int>) {
+  for is_substitute in [false, true] {
+    for taker in if is_substitute { @stocks[stock].stands_in_for } else { @stocks[stock].suits } {
+      edit demand = @demands[taker]
+      if demand.depth != out_of_reach { continue }
+      if @is_bidding and demand.bid_as(is_substitute) < @stocks[stock].price { continue }
+      demand.set_depth(depth)
+      queue.push_back(taker)
+    }
+  }
+}
+
+fn Demand.set_depth(edit self, depth: Count) {
+  @depth = depth
+  @tried = 0
+}
+
+// What it costs to look through the candidates once.
+fn Demand.work(self) -> Int { 1 + @candidates.size }
 
 // Splits what's held of each stock among its lots, using up the earlier ones first.
 fn Search.into_shares(take self) -> List<Share> {
@@ -221,7 +244,7 @@ fn Stock.release(edit self, requirement: Int, wanted: Count) -> Count {
   units = min(wanted, @holdings[at].units)
   @holdings[at].units -= units
 
-  // An empty holding would lead `find_chain` to a giver that has nothing to give.
+  // An empty holding would lead `next_link` to a giver that has nothing to give.
   if @holdings[at].units == 0 { _ = @holdings.remove(at) }
   units
 }

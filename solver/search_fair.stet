@@ -20,17 +20,18 @@ pub fn propose_fair(lots: [Lot], needs: [Count]) -> (Proposal, List<Distance>) {
     search.fill_all()
     reach = search.reach()
     if reach.spare == out_of_reach {
-      is_scarce = reach.requirements.map(rise => rise != out_of_reach)
       distances = search.distances()
-      return (Proposal { shares: search.into_shares(), is_scarce }, distances)
+      return (Proposal { shares: search.into_shares(), is_scarce: reach.scarce_marks() }, distances)
     }
 
     search.raise_bids(reach)
   }
 }
 
+fn Demand.bid_as(self, is_substitute: Bool) -> Int { @bid - Int(is_substitute) }
+
 // Here and below, `at` is an index into the requirement's candidates.
-fn Demand.bid_for(self, at: Int) -> Int { @bid - Int(at >= @suited) }
+fn Demand.bid_for(self, at: Int) -> Int { @bid_as(at >= @suited) }
 
 // Returns how far a requirement's bid is below a stock's price.
 fn Search.gap(self, requirement: Int, at: Int) -> Count {
@@ -46,10 +47,10 @@ fn Search.is_priced_out(self, requirement: Int, at: Int) -> Bool {
 // them to a spare unit, and to each requirement that's nearer than that.
 type Reach { spare: Int, requirements: List<Int> }
 
-const out_of_reach = Int.max_value()
+// Once no rise would fill another place, the requirements that can be reached are the scarce ones.
+fn Reach.scarce_marks(self) -> List<Bool> { @requirements.map(rise => rise != out_of_reach) }
 
-// This is Dijkstra's algorithm, over the gaps. If no rise would fill another place, the
-// requirements that it reaches are the scarce ones.
+// This is Dijkstra's algorithm, over the gaps.
 fn Search.reach(self) -> Reach {
   var reach = Reach { spare: out_of_reach, requirements: List.filled(@demands.size, out_of_reach) }
   var queue = Heap<(Int, Int)>()
