@@ -42,7 +42,7 @@ fn run_sizes(title: Str, size_count: Int, count: Int) {
   })
 }
 
-fn is_at_least(item: Item, grade: Int) -> Bool { item.tags[0] >= grade }
+fn is_at_least(item: Item, grade: Int) -> Bool { item.tags.any(tag => tag >= grade) }
 
 // Each requirement asks for an item of its grade or better. The grades come in no order, and there
 // are equally many items of each, so the most sets leave every item with its own grade.
