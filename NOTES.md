@@ -1,7 +1,12 @@
 # Notes
 
 ## Open questions about the spec
-None.
+- **Should the ranking count forbidden rows, or their units?** Near misses with the same shortfall
+  are ranked by rows, so one row of 1,000 forbidden units comes before two rows of one each. Rule 11
+  could be read as asking for units.
+- **Should a huge quantity be allowed to mean "unlimited"?** If a group's quantities add up to more
+  than an Int can hold, the whole call fails, even if no requirement accepts the huge row. We could
+  leave such rows out of the total, or give `sets` a way to say that there's no limit.
 
 ## Rules that must always hold
 1. Nothing of mine is promised twice: no item fills two places unless I allow reuse, and it only
@@ -28,7 +33,6 @@ None.
 - An item whose quantity is 0 makes its group appear, but fills nothing and is never forbidden.
 - A requirement with a count of 0 is always met. It doesn't forbid anything.
 - Where several answers keep rule 7, any of them will do.
-- Which of several equally good items is placed depends on their order.
+- Which of several equally good items is placed depends on their order. The earlier one is only sure
+  to go first if the same requirements accept both, on the same terms.
 - Requirements may share a name. A lack or a placement tells them apart by index.
-- With reuse, a unit counts toward the limit on a group's total once for each requirement that
-  accepts it. Forbidden items don't count toward it.

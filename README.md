@@ -56,7 +56,7 @@ the item goes. [demo/main.stet](demo/main.stet) adds stock levels, substitutes a
 | You get | What it holds |
 |-|-|
 | `report.qualifying` | The groups that have everything, in the order in which their keys first appear. |
-| `report.near_misses` | All the others: smallest shortfall first, then fewest forbidden items, then in that same order. |
+| `report.near_misses` | All the others: smallest shortfall first, then fewest forbidden items, whatever their quantities, then in that same order. |
 | `group.sets` | How many complete sets the group could supply at once, or none if a set has no places. With reuse, see the limit below. |
 | `miss.shortfall` | The fewest places that must stay unfilled. It's 0 if forbidden items are the only fault. |
 | `miss.lacks` | Those places, by requirement. The rule below says which go short, and the order of the items never changes that. |
@@ -74,7 +74,8 @@ two sets. Three people who each hold a different two of three needed skills coun
 though they can't form two separate crews.
 
 `check_groups` fails with an `InputError` if a count or a quantity is negative, or if the counts or
-a group's quantities add up to more than an Int can hold.
+a group's quantities add up to more than an Int can hold. That total leaves out forbidden items, and
+with reuse, it counts a unit once for each requirement that accepts it.
 
 Each item is tried against each requirement. On one core, a million items and 20 requirements take
 under a second and about 300 MB, in one group that needs much rearranging. Items that pass the same
@@ -115,7 +116,7 @@ these properties, with or without reuse:
 only proved for the item types, keys and tests that this package gives it. So
 [proved.stet](proved.stet) gives it an item with any Int as its key, any quantity and any answers to
 the tests. To have the claims proved for your own types, put a claim on your function that calls
-`check_groups`.
+`check_groups`. Your tests then have to be proved not to panic.
 
 **Only tested:**
 - The search always ends, and passes the checks. That's tried on every way that three requirements
@@ -125,6 +126,7 @@ the tests. To have the claims proved for your own types, put a claim on your fun
   keys first appear, and no placement has a count of 0. Those are compared with a model that tries
   every assignment, as are the properties above.
 - Rearranging doesn't dwarf the time that it takes to try the items.
+- An item counts as one unit if you give no `quantity`.
 - The wording of the errors.
 
 The times and memory above were measured by hand.
