@@ -1,12 +1,7 @@
 # Notes
 
 ## Open questions about the spec
-- **Should the ranking count forbidden rows, or their units?** Near misses with the same shortfall
-  are ranked by rows, so one row of 1,000 forbidden units comes before two rows of one each. Rule 11
-  could be read as asking for units.
-- **Should a huge quantity be allowed to mean "unlimited"?** If a group's quantities add up to more
-  than an Int can hold, the whole call fails, even if no requirement accepts the huge row. We could
-  leave such rows out of the total, or give `sets` a way to say that there's no limit.
+None.
 
 ## Rules that must always hold
 1. Nothing of mine is promised twice: no item fills two places unless I allow reuse, and it only
@@ -26,7 +21,16 @@
 10. With reuse, an item may count toward several requirements, but only once toward each. One person
     can be both the welder and the driver, but can't be two welders.
 11. A requirement has a count, and an item may stand for several identical units, as a row of stock
-    does. Each unit counts as an item.
+    does. Each unit counts as an item, except that near misses with the same shortfall are ranked by
+    their forbidden rows, since each row is one thing to deal with.
+12. No group in a plan is needless: without any one of them, the rest would fill fewer places.
+13. A plan never leaves more places unfilled than all the groups that can help would leave together.
+    A group can help if it holds nothing forbidden, and has an item in stock that some requirement
+    with places accepts.
+14. A plan promises nothing twice unless I allow reuse, and takes nothing from a group that holds
+    something forbidden.
+15. A plan's placements, shortfall, lacks and sets keep the rules above, as if its groups were one.
+16. A plan is never wrongly sure that no fewer groups would do.
 
 ## Other rules that a user would notice
 - A group exists only if some item has its key, so an empty list gives an empty report.
@@ -36,3 +40,8 @@
 - Which of several equally good items is placed depends on their order. The earlier one is only sure
   to go first if the same requirements accept both, on the same terms.
 - Requirements may share a name. A lack or a placement tells them apart by index.
+- No quantity means "unlimited". Too large a total is refused, even if no requirement accepts the
+  row that makes it so.
+- The memory that reuse takes, which README.md gives, is acceptable.
+- A plan's lacks are those of its own groups. Other groups that fill as many places might leave
+  different ones unfilled, so the order in which the keys first appear can change them.
