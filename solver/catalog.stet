@@ -1,0 +1,31 @@
+// Keeps what each group offers to a plan. A group is an index into `offers`.
+//
+// Lots that fit the same requirements on the same terms are merged, so a group with many rows
+// usually has a short offer, and reuse needs no memory for each row.
+
+import ./assignment { Count, Lot }
+
+pub data Kind { suits: List<Int>, stands_in_for: List<Int> }
+
+pub type Catalog {
+  // A kind's number is its position here.
+  kinds: Map<Kind, Int>,
+  // For each group, how many units it has of each kind.
+  pub readonly offers: List<Map<Int, Count>>,
+}
+
+pub fn Catalog.new() -> Catalog { Catalog { kinds: Map(), offers: [] } }
+
+// Adds a group. Its quantities have to add up to an Int.
+pub fn Catalog.add(edit self, take lots: List<Lot>) {
+  var offer = Map<Int, Count>()
+  for lot in take lots {
+    Lot { quantity, suits, stands_in_for } = take lot
+    kind = @kinds.get_or_insert(Kind { suits, stands_in_for }, @kinds.size)
+    offer.get_or_insert(kind, 0) += quantity
+  }
+
+  @offers.push(offer)
+}
+
+pub fn Catalog.kind(self, number: Int) -> read Kind { @kinds.key_at(number) }

@@ -1,0 +1,35 @@
+import random
+import ./assignment { Lot }
+import ./best { best_assignment }
+
+fn catalog_of(groups: [List<Lot>]) -> Catalog {
+  var listed = Catalog.new()
+  for lots in groups { listed.add(lots) }
+  listed
+}
+
+test "a later group's unit can make all the earlier ones move" {
+  ladder = List.filled_by(50, at => Lot { quantity: 1 << 50, suits: [at, at + 1] })
+  listed = catalog_of([ladder, [Lot { quantity: 1 << 51, suits: [], stands_in_for: [0] }]])
+  first = Tally.new(listed, List<Count>.filled(51, 1 << 50)).plus([0])
+  expect first.plus([1]).shortfall == 0 and first.shortfall == 1 << 50
+}
+
+// `best_assignment` checks its own answer, so it can judge problems that are too large for a model.
+test "after each group, the shortfall is that of all the lots so far" (seed: u64) {
+  var rng = random.new(seed)
+  needs = List<Count>.filled_by(1 + rng.below(30), _ => rng.below(9))
+  groups = List.filled_by(12, _ => List.filled_by(rng.below(needs.size), _ => {
+    fits = Set.of(List.filled_by(rng.below(4), _ => rng.below(needs.size))).keys()
+    split = rng.below(fits.size + 1)
+    Lot { quantity: 1 + rng.below(4), suits: fits[..split], stands_in_for: fits[split..] }
+  }))
+
+  listed = catalog_of(groups)
+  var tally = Tally.new(listed, needs), lots = List<Lot>()
+  for group, own in groups {
+    tally.add([group])
+    lots.extend(own)
+    expect tally.shortfall == best_assignment(lots, needs).shortfall
+  }
+}
