@@ -1,0 +1,60 @@
+// Chooses a few of a catalog's groups that are enough, which means that they fill as many places as
+// all of them would.
+
+import ./assignment { Count }
+import ./catalog { Catalog }
+import ./tally { Tally }
+
+// The groups are in rising order. `is_sure` says that no fewer would be enough.
+pub data Choice { groups: List<Int>, is_sure: Bool }
+
+// The needs have to add up to an Int, and so do the catalog's quantities.
+pub fn choose_groups(catalog: Catalog, needs: [Count]) -> Choice {
+  empty = Tally.new(catalog, needs)
+  (greedy, shortfall) = choose_greedily(empty, catalog.offers.size)
+  groups = without_needless(empty, greedy, shortfall).sorted()
+
+  // If one group is enough, it fills the most, and is the only one to be chosen.
+  Choice { is_sure: groups.size <= 2, groups }
+}
+
+// The further places that a group filled when it was last tried.
+type Gain { group: Int, places: Count }
+
+fn is_better(a: Gain, b: Gain) -> Bool { (-a.places, a.group) < (-b.places, b.group) }
+
+// Keeps adding the group that fills the most further places, or the earliest of those, until none
+// fills any. Returns those groups and their shortfall.
+//
+// A group's gain never grows as others are added, so it's only tried again while its last gain
+// would win.
+fn choose_greedily(take tally: Tally, group_count: Int) -> (List<Int>, Count) {
+  untried = List.filled_by(group_count, group => Gain { group, places: tally.shortfall })
+  var queue = Heap.of(untried, is_better), groups = List<Int>()
+  while tally.shortfall > 0 and queue.pop(is_better)?.group is some(group) {
+    trial = tally.plus([group])
+    gain = Gain { group, places: tally.shortfall - trial.shortfall }
+    if gain.places == 0 { continue }
+    if queue.peek() is some(rival) and is_better(rival, gain) {
+      queue.push(gain, is_better)
+    } else {
+      groups.push(group)
+      tally = trial
+    }
+  }
+
+  (groups, tally.shortfall)
+}
+
+// Returns some of the groups that bring `others` down to this shortfall, as all of them do, and of
+// which none could be left out. It works by halves, so that a group isn't added anew for each of
+// the others that's left out (Junker's QuickXplain).
+fn without_needless(others: Tally, groups: [Int], shortfall: Count) -> List<Int> {
+  decreases groups.size
+
+  if others.shortfall == shortfall { return [] }
+  if groups.size <= 1 { return copy groups }
+  half = groups.size / 2
+  later = without_needless((copy others).plus(groups[..half]), groups[half..], shortfall)
+  without_needless((copy others).plus(later), groups[..half], shortfall) + later
+}
