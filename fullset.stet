@@ -2,13 +2,15 @@
 
 pub module
 
-part fullset_rules, proofs/table, proofs/verdicts, proofs/order
+part fullset_plan, fullset_rules, proofs/table, proofs/verdicts, proofs/order
 
 import ./solver/assignment {
   Count, Lot, Share, is_best, is_fair, is_in_stock, is_most_sets, is_valid, makes_sets, total_units,
   units_for, units_from,
 }
 import ./solver/best { Assignment, best_assignment, most_sets }
+import ./solver/catalog { Catalog }
+import ./solver/choice { choose_groups }
 import ./solver/settled { settles_on, settles_one_way }
 
 // Asks for `count` items that pass `test`. Each of those is one place to fill.
@@ -38,7 +40,8 @@ pub data Checklist<Item> {
 fn just_one<Item>(_item: Item) -> Int { 1 }
 
 // Says that an item fills some of a requirement's places. `item` is an index into the list that was
-// passed to `check_groups`, and `requirement` is one into the checklist's requirements.
+// passed to `check_groups` or `plan_groups`, and `requirement` is one into the checklist's
+// requirements.
 pub data Placement { item: Int, requirement: Int, count: Int, is_substitute: Bool = false }
 
 // Says that `count` of a requirement's places stay unfilled.

@@ -261,6 +261,7 @@ test "items and keys can borrow from the caller's text" {
   ]
   checklist = Checklist<Cell> { requirements: [Requirement { name: "y", test: has_value(_, "y") }] }
   expect check_groups(cells, cell => cell.owner, checklist).qualifying[0].key == "b"
+  expect plan_groups(cells, cell => cell.owner, checklist).groups[0].key == "b"
 }
 
 test "a refusal says what's wrong" {

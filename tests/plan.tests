@@ -1,0 +1,144 @@
+// Examples of plans, as a caller sees them.
+
+import fullset { Checklist, Plan, Requirement, check_groups, plan_groups }
+
+// A row can be several parts at once, as a person can have several skills.
+data Row { supplier: Text, parts: Text, stock: Int }
+
+fn row(supplier: Str, parts: Str, stock: Int = 1) -> Row { Row { supplier, parts, stock } }
+
+fn one_of_each(supplier: Str, parts: Str) -> List<Row> {
+  parts.words().map(name => row(supplier, name))
+}
+
+fn is_part(listed: Row, name: Str) -> Bool { listed.parts.words().any(own => own == name) }
+fn stock_of(listed: Row) -> Int { listed.stock }
+
+fn need(name: Str, count: Int = 1) -> Requirement<Row> {
+  Requirement { name, test: is_part(_, name), count }
+}
+
+fn needing(take requirements: List<Requirement<Row>>) -> Checklist<Row> {
+  Checklist { requirements, quantity: stock_of }
+}
+
+fn plan(rows: [Row], checklist: Checklist<Row>) -> Plan<Text> {
+  plan_groups(rows, listed => listed.supplier, checklist)
+}
+
+// Returns a line for each group's order, and then one for the rest of the plan.
+fn describe(rows: [Row], checklist: Checklist<Row>) -> List<Text> {
+  found = plan(rows, checklist)
+  orders = found.groups.map(group => {
+    lines = group.placements.map(placement => {
+      note = if placement.is_substitute { " by {rows[placement.item].parts}" } else { "" }
+      "{placement.count} {checklist.requirements[placement.requirement].name}{note}"
+    })
+
+    "{group.key}: {lines.join(", ")}"
+  })
+
+  var rest: List<Text> = ["{found.shortfall} short"]
+  rest.extend(found.lacks.map(lack => "lacks {lack.count} {lack.name}"))
+  if found.sets is some(sets) { rest.push(sets.with_noun("set", "sets")) }
+  if found.is_sure { rest.push("sure") }
+  orders + [rest.join(", ")]
+}
+
+fn kit() -> Checklist<Row> { needing([need("motor"), need("bolt", 4), need("board", 2)]) }
+
+fn kit_rows() -> List<Row> {
+  [
+    row("Acme", "motor"),
+    row("Acme", "bolt"),
+    row("Birch", "bolt", 3),
+    row("Birch", "board", 2),
+    row("Cole", "board", 2),
+  ]
+}
+
+test "a requirement's places are split between suppliers" {
+  expect describe(kit_rows(), kit())
+    == ["Acme: 1 motor, 1 bolt", "Birch: 3 bolt, 2 board", "0 short, 1 set, sure"]
+}
+
+test "nothing comes from a supplier that has something forbidden in stock" {
+  checklist = Checklist { ..kit(), forbidden: [is_part(_, "lead")] }
+  expect describe(kit_rows() + [row("Birch", "lead")], checklist)
+    == ["Acme: 1 motor, 1 bolt", "Cole: 2 board", "3 short, lacks 3 bolt, sure"]
+  expect plan(kit_rows() + [row("Birch", "lead", 0)], checklist) == plan(kit_rows(), kit())
+}
+
+fn a_to_f() -> Checklist<Row> { needing("a b c d e f".words().map(name => need(name))) }
+
+test "among many suppliers, the largest is left out if the others make it needless" {
+  rows = one_of_each("Big", "a b d e")
+    + one_of_each("Left", "a b c")
+    + one_of_each("Right", "d e f")
+    + List.filled_by(200, at => row("Small {at}", "a"))
+  expect describe(rows, a_to_f())
+    == ["Left: 1 a, 1 b, 1 c", "Right: 1 d, 1 e, 1 f", "0 short, 1 set, sure"]
+}
+
+test "one person fills two places only with reuse" {
+  people = [row("Red", "weld drive"), row("Blue", "weld")]
+  crew = needing([need("weld"), need("drive")])
+  expect describe(people, crew) == ["Red: 1 drive", "Blue: 1 weld", "0 short, 1 set, sure"]
+  expect describe(people, Checklist { ..crew, allows_reuse: true })
+    == ["Red: 1 weld, 1 drive", "0 short, 1 set, sure"]
+}
+
+test "sets are counted from the plan's suppliers alone" {
+  rows = [row("Acme", "bolt", 9), row("Birch", "nut", 3), row("Cole", "nut", 50)]
+  expect describe(rows, needing([need("bolt", 2), need("nut")]))
+    == ["Acme: 2 bolt", "Birch: 1 nut", "0 short, 3 sets, sure"]
+}
+
+test "a plan fails if its possible suppliers have too large a total, though each qualifies" {
+  rows = ["Acme", "Birch", "Cole"].map(name => row(name, "bolt", Int.max_value()))
+  bolts = needing([need("bolt", 20)])
+  expect check_groups(rows, listed => listed.supplier, bolts).qualifying.size == 3
+  expect plan(rows, bolts) fails :too_many_units
+}
+
+test "the total may be the largest Int, and only counts the suppliers that can help" {
+  most = Int.max_value()
+  checklist = Checklist {
+    ..needing([need("bolt"), need("nut", 0)]),
+    forbidden: [is_part(_, "lead")],
+  }
+
+  rows = [
+    row("Acme", "bolt", most - 1),
+    row("Birch", "bolt"),
+    row("Cole", "nut", most),
+    row("Cole", "bolt", 0),
+    row("Dale", "bolt", most),
+    row("Dale", "lead"),
+  ]
+  expect plan(rows, checklist).sets == most - 1
+  expect plan(rows + [row("Birch", "glue")], checklist) fails :too_many_units
+}
+
+test "with reuse, the total counts a unit for each requirement that accepts it" {
+  rows = ["Red", "Blue"].map(name => row(name, "weld drive", Int.max_value() / 2))
+  crew = needing([need("weld"), need("drive")])
+  expect plan(rows, crew) succeeds
+  expect plan(rows, Checklist { ..crew, allows_reuse: true }) fails :too_many_units
+}
+
+test "bad input gets the error that checking gives, even from a supplier that can't help" {
+  huge = ["Acme", "Birch"].map(name => row(name, "bolt", Int.max_value()))
+  expect plan(huge + [row("Cole", "glue", -1)], kit()) fails :negative_quantity(2)
+  expect plan(
+    [row("Cole", "glue", Int.max_value()), row("Cole", "glue")],
+    kit(),
+  ) fails :too_many_units
+  expect plan(huge, needing([need("bolt", -1)])) fails :negative_count("bolt")
+  expect plan([], needing([need("bolt", Int.max_value()), need("nut")])) fails :too_many_places
+}
+
+test "with no items or no requirements, a plan has no groups" {
+  expect describe([], kit()) == ["7 short, lacks 1 motor, lacks 4 bolt, lacks 2 board, sure"]
+  expect describe(kit_rows(), needing([])) == ["0 short, sure"]
+}
