@@ -29,3 +29,17 @@ pub fn Catalog.add(edit self, take lots: List<Lot>) {
 }
 
 pub fn Catalog.kind(self, number: Int) -> read Kind { @kinds.key_at(number) }
+
+// Returns what these groups offer between them, with one lot for each kind.
+pub fn Catalog.lots(self, groups: [Int]) -> List<Lot> {
+  var merged = Map<Int, Count>()
+  for group in groups {
+    for kind, units in @offers[group] { merged.get_or_insert(kind, 0) += units }
+  }
+
+  merged.map((kind, quantity) => Lot {
+    quantity,
+    suits: @kind(kind).suits,
+    stands_in_for: @kind(kind).stands_in_for,
+  })
+}

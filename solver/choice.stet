@@ -3,19 +3,33 @@
 
 import ./assignment { Count }
 import ./catalog { Catalog }
+import ./contest { best_of_size }
 import ./tally { Tally }
 
 // The groups are in rising order. `is_sure` says that no fewer would be enough.
 pub data Choice { groups: List<Int>, is_sure: Bool }
+
+// Every choice of up to this size is tried. For more groups, there'd be too many choices.
+table largest_tried(group_count: Int) -> Int {
+  0..=12   => 12
+  13..=40  => 3
+  41..=100 => 2
+  else     => 1
+}
 
 // The needs have to add up to an Int, and so do the catalog's quantities.
 pub fn choose_groups(catalog: Catalog, needs: [Count]) -> Choice {
   empty = Tally.new(catalog, needs)
   (greedy, shortfall) = choose_greedily(empty, catalog.offers.size)
   groups = without_needless(empty, greedy, shortfall).sorted()
+  largest = largest_tried(catalog.offers.size)
+  for size in 1..=min(largest, groups.size) {
+    if best_of_size(catalog, needs, size, shortfall) is some(best) {
+      return Choice { groups: best, is_sure: true }
+    }
+  }
 
-  // If one group is enough, it fills the most, and is the only one to be chosen.
-  Choice { is_sure: groups.size <= 2, groups }
+  Choice { is_sure: groups.size <= largest + 1, groups }
 }
 
 // The further places that a group filled when it was last tried.

@@ -16,15 +16,29 @@ part of search
 // distances should show that the assignment is settled.
 pub fn propose_fair(lots: [Lot], needs: [Count]) -> (Proposal, List<Distance>) {
   var search = Search.new(lots, needs, is_bidding: true)
-  loop {
-    search.fill_all()
-    reach = search.reach()
-    if reach.spare == out_of_reach {
-      distances = search.distances()
-      return (Proposal { shares: search.into_shares(), is_scarce: reach.scarce_marks() }, distances)
-    }
+  is_scarce = search.bid_and_fill().scarce_marks()
+  distances = search.distances()
+  (Proposal { shares: search.into_shares(), is_scarce }, distances)
+}
 
-    search.raise_bids(reach)
+// Returns the fewest substitutes with which the lots can fill the most places.
+pub fn fewest_substitutes(lots: [Lot], needs: [Count]) -> Count {
+  var search = Search.new(lots, needs, is_bidding: true)
+  _ = search.bid_and_fill()
+  search.stocks.sum(stock => stock.holdings.sum(held => if stock.suits.has(held.requirement) {
+    0
+  } else {
+    held.units
+  }))
+}
+
+// Raises the bids for as long as that fills more places, and returns what can then be reached.
+fn Search.bid_and_fill(edit self) -> Reach {
+  loop {
+    @fill_all()
+    reach = @reach()
+    if reach.spare == out_of_reach { return reach }
+    @raise_bids(reach)
   }
 }
 

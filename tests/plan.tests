@@ -71,6 +71,15 @@ test "nothing comes from a supplier that has something forbidden in stock" {
 
 fn a_to_f() -> Checklist<Row> { needing("a b c d e f".words().map(name => need(name))) }
 
+test "two suppliers are found, though starting with the largest would take three" {
+  rows = one_of_each("Big", "a b d e")
+    + [row("Cee", "c"), row("Eff", "f")]
+    + one_of_each("Left", "a b c")
+    + one_of_each("Right", "d e f")
+  expect describe(rows, a_to_f())
+    == ["Left: 1 a, 1 b, 1 c", "Right: 1 d, 1 e, 1 f", "0 short, 1 set, sure"]
+}
+
 test "among many suppliers, the largest is left out if the others make it needless" {
   rows = one_of_each("Big", "a b d e")
     + one_of_each("Left", "a b c")
@@ -78,6 +87,21 @@ test "among many suppliers, the largest is left out if the others make it needle
     + List.filled_by(200, at => row("Small {at}", "a"))
   expect describe(rows, a_to_f())
     == ["Left: 1 a, 1 b, 1 c", "Right: 1 d, 1 e, 1 f", "0 short, 1 set, sure"]
+}
+
+test "fewer suppliers come before fewer substitutes, and those before earlier suppliers" {
+  bolts = Requirement { ..need("bolt", 4), substitutes: [is_part(_, "screw")] }
+  checklist = needing([bolts, need("board")])
+  rows = [row("Acme", "screw", 4), row("Birch", "board"), row("Cole", "bolt", 4)]
+  expect describe(rows, checklist) == ["Birch: 1 board", "Cole: 4 bolt", "0 short, 1 set, sure"]
+  expect describe(rows + [row("Acme", "board")], checklist)
+    == ["Acme: 4 bolt by screw, 1 board", "0 short, 1 set, sure"]
+}
+
+test "of two pairs that are enough, the one with the earlier supplier is chosen" {
+  rows = [row("Acme", "bolt", 4), row("Birch", "bolt", 6), row("Cole", "bolt", 17)]
+  expect describe(rows, needing([need("bolt", 20)]))
+    == ["Acme: 4 bolt", "Cole: 16 bolt", "0 short, 1 set, sure"]
 }
 
 test "one person fills two places only with reuse" {
