@@ -1,6 +1,6 @@
 // Compares the package with a model that tries every way to use each item.
 
-import fullset { Checklist, Placement, Report, Requirement, check_groups }
+import fullset { Checklist, Placement, Report, Requirement, check_groups, plan_groups }
 import random
 
 // An item passes the test for each of its tags.
@@ -302,4 +302,168 @@ test "a near miss qualifies once it gets what it lacks and loses what's forbidde
 
     expect mended.report().qualifying.any(group => group.key == miss.key)
   }
+}
+
+// Makes a case of many small groups. The tests above vouch for `check_groups`, so the model of a
+// plan asks it what each choice of groups can do.
+fn random_plan_case(edit rng: random.Rng, group_count: Int) -> Case {
+  var case = match rng.below(3) {
+    0 => random_case(edit rng)
+    1 => random_sizes_case(edit rng)
+    else => random_complete_case(edit rng)
+  }
+
+  most_rows = 1 + rng.below(4)
+  case.items = List.filled_by(group_count, group => group).flat_map(group => {
+    List.filled_by(1 + rng.below(most_rows), _ => Item {
+      group,
+      tags: List.filled_by(1 + rng.below(4) / 3, _ => rng.below(tag_count + 1)),
+      quantity: [0, 1, 1, 1, 1, 2][rng.below(6)],
+    })
+  })
+
+  rng.shuffle(edit case.items)
+  case
+}
+
+fn Case.plan(self) -> fullset.Plan<Int> { plan_groups(@items, item => item.group, @checklist) }
+
+fn Case.helpers(self) -> List<Int> {
+  Set.of(@items.map(item => item.group)).keys().filter(group => {
+    @forbidden(group).is_empty() and @items.any(item => {
+      item.group == group
+        and item.quantity > 0
+        and @checklist.requirements.any(line => line.count > 0 and accepts(line, item))
+    })
+  })
+}
+
+// Returns the shortfall and the substitutes of these groups, taken as one.
+fn Case.together(self, groups: [Int]) -> (Int, Int) {
+  report = check_groups(@items.filter(item => groups.has(item.group)), _ => 0, @checklist)
+  placements = report.qualifying.flat_map(group => group.placements)
+    + report.near_misses.flat_map(miss => miss.placements)
+
+  places = @checklist.requirements.sum(requirement => requirement.count)
+  (
+    places - placements.sum(placement => placement.count),
+    placements.filter(placement => placement.is_substitute).sum(placement => placement.count),
+  )
+}
+
+// Lists the ways to choose this many of the groups, with the earliest first.
+fn choices(groups: [Int], size: Int) -> List<List<Int>> {
+  decreases groups.size
+
+  if size == 0 { return [[]] }
+  if groups.is_empty() { return [] }
+  choices(groups[1..], size - 1).map(rest => groups[..1] + rest) + choices(groups[1..], size)
+}
+
+// Returns the best choice of up to `largest` groups that leaves this shortfall.
+fn Case.best_choice(self, shortfall: Int, largest: Int) -> List<Int>? {
+  for size in 0..=largest {
+    enough = choices(@helpers(), size).filter(groups => @together(groups).0 == shortfall)
+    if enough.min_by(groups => @together(groups).1) is some(best) { return best }
+  }
+
+  none
+}
+
+fn Case.greedy_size(self, shortfall: Int) -> Int {
+  var groups = List<Int>()
+  while @together(groups).0 > shortfall {
+    groups.push(@helpers().min_by(group => @together(groups + [group]).0) else panic("one helps"))
+  }
+
+  groups.size
+}
+
+fn Case.expect_plan(self) {
+  plan = @plan()
+  keys = plan.groups.map(group => group.key)
+  helpers = @helpers()
+  expect keys == helpers.filter(group => keys.has(group))
+  expect plan.shortfall == @together(helpers).0
+  expect keys.all(left_out => @together(keys.filter(key => key != left_out)).0 > plan.shortfall)
+  expect keys.size <= @greedy_size(plan.shortfall)
+
+  n = helpers.size
+  promised = if n <= 12 { n } else if n <= 40 { 3 } else if n <= 100 { 2 } else { 1 }
+  if @best_choice(plan.shortfall, promised) is some(best) {
+    expect keys == best and plan.is_sure
+  } else if plan.is_sure {
+    expect choices(helpers, keys.size - 1).all(fewer => @together(fewer).0 > plan.shortfall)
+  }
+
+  expect plan.groups.all(group => {
+    group.placements.all(placement => @items[placement.item].group == group.key)
+  })
+
+  @expect_as_one(plan)
+}
+
+// Expects the plan to say what checking would, if its groups were one.
+fn Case.expect_as_one(self, plan: fullset.Plan<Int>) {
+  var merged = copy self
+  for edit item in merged.items {
+    item.group = if plan.groups.any(group => group.key == item.group) { 0 } else { 1 }
+  }
+
+  // This is there to make the group appear, even if the plan has none.
+  merged.items.push(Item { group: 0, tags: [], quantity: 0 })
+  placements =
+    plan.groups.flat_map(group => group.placements).sorted_by(placement => placement.item)
+  merged.expect_placed(0, placements, plan.lacks)
+  report = merged.report()
+  if report.qualifying.first_where(group => group.key == 0) is some(whole) {
+    expect (plan.shortfall, plan.sets, placements) == (0, whole.sets, whole.placements)
+  } else {
+    whole = report.near_misses.first_where(miss => miss.key == 0) else panic("it's reported")
+    expect (plan.shortfall, plan.lacks, placements)
+      == (whole.shortfall, whole.lacks, whole.placements)
+    expect plan.sets is none
+  }
+}
+
+test "plans among a few groups agree with trying every choice" (seed: u64) {
+  var rng = random.new(seed)
+  for _ in 0..5 { random_plan_case(edit rng, rng.below(10)).expect_plan() }
+}
+
+test "plans among more groups are the best or are good enough" (seed: u64) {
+  var rng = random.new(seed)
+  random_plan_case(edit rng, 12 + rng.below(10)).expect_plan()
+}
+
+test "plans among very many groups are the best or are good enough" (seed: u64) {
+  var rng = random.new(seed)
+  random_plan_case(edit rng, [60, 160][rng.below(2)]).expect_plan()
+}
+
+test "a plan fails where checking does, and else only if the total is too large" (seed: u64) {
+  var rng = random.new(seed)
+  var case = random_plan_case(edit rng, 4)
+  for edit item in case.items {
+    if rng.below(3) == 0 {
+      item.quantity = [-1, Int.max_value() / 2, Int.max_value() - 3][rng.below(3)]
+    }
+  }
+
+  _ = case.report() catch error {
+    expect case.plan() fails same and same == error
+    return
+  }
+
+  helpers = case.helpers()
+  _ = check_groups(
+    case.items.filter(item => helpers.has(item.group)),
+    _ => 0,
+    case.checklist,
+  ) catch _ {
+    expect case.plan() fails :too_many_units
+    return
+  }
+
+  expect case.plan() succeeds
 }
