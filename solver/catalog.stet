@@ -7,6 +7,8 @@ import ./assignment { Count, Lot }
 
 pub data Kind { suits: List<Int>, stands_in_for: List<Int> }
 
+pub fn Kind.fits(self) -> List<Int> { @suits + @stands_in_for }
+
 pub type Catalog {
   // A kind's number is its position here.
   kinds: Map<Kind, Int>,
@@ -28,6 +30,7 @@ pub fn Catalog.add(edit self, take lots: List<Lot>) {
   @offers.push(offer)
 }
 
+pub fn Catalog.kind_count(self) -> Size { @kinds.size }
 pub fn Catalog.kind(self, number: Int) -> read Kind { @kinds.key_at(number) }
 
 // Returns what these groups offer between them, with one lot for each kind.

@@ -24,7 +24,7 @@ pub fn choose_groups(catalog: Catalog, needs: [Count]) -> Choice {
   groups = without_needless(empty, greedy, shortfall).sorted()
   largest = largest_tried(catalog.offers.size)
   for size in 1..=min(largest, groups.size) {
-    if best_of_size(catalog, needs, size, shortfall) is some(best) {
+    if best_of_size(catalog, needs, empty, size, shortfall) is some(best) {
       return Choice { groups: best, is_sure: true }
     }
   }

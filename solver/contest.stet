@@ -18,9 +18,15 @@ type Contest {
 
 // Of the choices of `size` groups that leave just this shortfall, returns the one that needs the
 // fewest substitutes, or the earliest of those. No choice may leave less.
-pub fn best_of_size(catalog: Catalog, needs: [Count], size: Int, shortfall: Count) -> List<Int>? {
+pub fn best_of_size(
+  catalog: Catalog,
+  needs: [Count],
+  empty: Tally,
+  size: Int,
+  shortfall: Count,
+) -> List<Int>? {
   var contest = Contest { catalog, needs, size, shortfall }
-  contest.try_all([], Tally.new(catalog, needs))
+  contest.try_all([], empty)
   contest.leader?.groups
 }
 

@@ -5,6 +5,7 @@
 // full, it passes a unit on to another, along a chain that ends at an unfilled place. More units
 // never bring such a place nearer, so what's been learned of the chains stays true.
 
+import bitset { BitSet }
 import ./assignment { Count }
 import ./catalog { Catalog }
 
@@ -12,28 +13,50 @@ type Demand {
   unfilled: Count,
   // How many units it holds of each kind.
   holdings: Map<Int, Count>,
-  // No chain from here to an unfilled place has fewer links than this.
-  depth: Count = 0,
-  // How many of the first holdings are known to start no chain that's so short.
+  // How many of the first holdings are known to fit no shallower demand.
   tried: Size = 0,
 }
 
-const out_of_reach = Int.max_value()
-
 // A step of a chain. The taker gets units of this kind from the taker before it, or else new ones.
-type Link { taker: Int, kind: Int }
+type Link { taker: Size, depth: Int, kind: Int }
 
 pub type Tally {
   catalog: read Catalog,
+  // The requirements that the fewest units fit come first. A unit goes to the first that has room,
+  // so it seldom has to move again.
   demands: List<Demand>,
+  // For each kind, the demands that it fits.
+  fits: Frozen<List<BitSet>>,
+  // The demands at each depth. No chain from a demand to an unfilled place has fewer links than its
+  // depth, and if it has no depth, there's no such chain.
+  levels: List<BitSet>,
   // The fewest places that the groups so far must leave unfilled.
   pub readonly shortfall: Count,
 }
 
-// Starts with no groups. The needs have to add up to an Int.
+// Starts with no groups. The needs have to add up to an Int, and so do the catalog's quantities.
 pub fn Tally.new(catalog: Catalog, needs: [Count]) -> Tally {
-  demands = needs.map(need => Demand { unfilled: need, holdings: Map() })
-  Tally { catalog, demands, shortfall: needs.sum() }
+  var supply = List.filled(needs.size, 0)
+  for offer in catalog.offers {
+    for kind, units in offer {
+      for requirement in catalog.kind(kind).fits() { supply[requirement] += units }
+    }
+  }
+
+  order = List<Size>.filled_by(needs.size, r => r).sorted_by(r => supply[r])
+  var ranks = List<Size>.filled(needs.size, 0)
+  for rank, requirement in order { ranks[requirement] = rank }
+  fits = List.filled_by(
+    catalog.kind_count(),
+    kind => BitSet.of(catalog.kind(kind).fits().map(r => ranks[r])),
+  )
+  Tally {
+    catalog,
+    demands: order.map(r => Demand { unfilled: needs[r], holdings: Map() }),
+    fits: Frozen.of(fits),
+    levels: [BitSet.of(order)],
+    shortfall: needs.sum(),
+  }
 }
 
 // Adds groups that aren't in the tally yet.
@@ -56,12 +79,9 @@ pub fn Tally.plus(take self, groups: [Int]) -> Tally {
 fn Tally.place(edit self, kind: Int, units: Count) {
   var spare = units, chain = List<Link>()
   while spare > 0 and @shortfall > 0 {
-    if chain.is_empty() {
-      chain.push(Link { taker: @shallowest(kind) else return, kind })
-    }
-
-    last = chain[chain.size - 1].taker
-    if @demands[last].unfilled > 0 {
+    if chain.is_empty() { chain.push(@first_link(kind) else return) }
+    last = chain[chain.size - 1]
+    if @demands[last.taker].unfilled > 0 {
       spare -= @move_along(chain, spare)
       chain.clear()
     } else if @next_link(last) is some(link) {
@@ -69,36 +89,42 @@ fn Tally.place(edit self, kind: Int, units: Count) {
     } else {
       @deepen(last)
       _ = chain.pop()
+      if last.depth >= @levels.size { chain.clear() }
     }
   }
 }
 
-// Returns the requirement that fits a kind and is nearest to an unfilled place, if any is in reach.
-fn Tally.shallowest(self, kind: Int) -> Int? {
-  var found: Int? = none, least = out_of_reach
-  for requirements in [@catalog.kind(kind).suits[..], @catalog.kind(kind).stands_in_for[..]] {
-    for requirement in requirements {
-      depth = @demands[requirement].depth
-      if depth == 0 { return requirement }
-      if depth < least {
-        found = requirement
-        least = depth
-      }
-    }
+// Returns a link to the shallowest demand that a kind fits.
+fn Tally.first_link(self, kind: Int) -> Link? {
+  for depth in 0..@levels.size {
+    if @link_at(depth, kind) is some(link) { return link }
   }
 
-  found
+  none
 }
 
-// Returns a way for the giver to pass a unit to a shallower requirement.
-fn Tally.next_link(edit self, giver: Int) -> Link? {
-  while @demands[giver].tried < @demands[giver].holdings.size {
-    kind = @demands[giver].holdings.key_at(@demands[giver].tried)
-    if @shallowest(kind) is some(taker) and @demands[taker].depth < @demands[giver].depth {
-      return Link { taker, kind }
-    }
+// Returns a way for the last link's taker to pass a unit on to a shallower demand.
+fn Tally.next_link(edit self, last: Link) -> Link? {
+  while last.depth > 0 and @demands[last.taker].untried() is some(kind) {
+    if @link_at(last.depth - 1, kind) is some(link) { return link }
+    @demands[last.taker].tried += 1
+  }
 
-    @demands[giver].tried += 1
+  none
+}
+
+fn Demand.untried(self) -> Int? {
+  if @tried < @holdings.size { @holdings.key_at(@tried) } else { none }
+}
+
+// Returns a link to the first demand at this depth that a kind fits.
+fn Tally.link_at(self, depth: Int, kind: Int) -> Link? {
+  (fitting, level) = (@fits[kind].key(), @levels[depth].key())
+  for at in 0..min(fitting.size, level.size) {
+    both = fitting[at] & level[at]
+    if both != 0 {
+      return Link { taker: 64 * at + both.trailing_zeros(), depth, kind }
+    }
   }
 
   none
@@ -127,17 +153,16 @@ fn Demand.release(edit self, kind: Int, units: Count) {
   if @holdings[kind] == 0 { @holdings.swap_remove(kind) }
 }
 
-// Puts a full requirement that has no link left one step deeper. If no other is left at its depth,
-// no chain can get past there, so it and all the deeper ones are out of reach for good.
-fn Tally.deepen(edit self, requirement: Int) {
-  depth = @demands[requirement].depth
-  if depth == out_of_reach { return }
-  @demands[requirement].depth += 1
-  @demands[requirement].tried = 0
-  if @demands.any(demand => demand.depth == depth) { return }
-  for edit demand in @demands {
-    if demand.depth < depth { continue }
-    demand.depth = out_of_reach
-    demand.holdings.clear()
+// Puts a full taker that has no link left one step deeper. If no other is left at its depth, no
+// chain can get past there, so it and all the deeper ones are out of reach for good.
+fn Tally.deepen(edit self, last: Link) {
+  @levels[last.depth].remove(last.taker)
+  if @levels[last.depth].is_empty() {
+    @levels.truncate(last.depth)
+    return
   }
+
+  @levels.grow_to(last.depth + 2, BitSet.new())
+  @levels[last.depth + 1].add(last.taker)
+  @demands[last.taker].tried = 0
 }
