@@ -2,6 +2,7 @@
 
 import ./assignment { Count }
 import ./catalog { Catalog }
+import ./floor { Floor }
 import ./search
 import ./tally { Tally }
 
@@ -12,6 +13,7 @@ type Contest {
   needs: [Count],
   size: Int,
   shortfall: Count,
+  floor: Floor?,
   // The choices come in order, so a later one has to need fewer substitutes to replace this.
   leader: Entry? = none,
 }
@@ -25,7 +27,9 @@ pub fn best_of_size(
   size: Int,
   shortfall: Count,
 ) -> List<Int>? {
-  var contest = Contest { catalog, needs, size, shortfall }
+  // A floor values every group at each search, which only pays if a group is in many choices.
+  floor = if size > 1 { Floor.new(catalog, needs, shortfall) } else { none }
+  var contest = Contest { catalog, needs, size, shortfall, floor }
   contest.try_all([], empty)
   contest.leader?.groups
 }
@@ -37,20 +41,22 @@ fn Contest.try_all(edit self, chosen: [Int], tally: Tally) {
   missing = @size - chosen.size
   for group in (chosen.last() else -1) + 1..=@catalog.offers.size - missing {
     groups = chosen + [group]
-    together = (copy tally).plus([group])
     if missing > 1 {
-      @try_all(groups, together)
-    } else if together.shortfall == @shortfall {
+      @try_all(groups, (copy tally).plus([group]))
+    } else if @may_win(groups) and (copy tally).plus([group]).shortfall == @shortfall {
       @enter(groups)
     }
   }
 }
 
-fn Contest.enter(edit self, take groups: List<Int>) {
-  substitutes = search.fewest_substitutes(@catalog.lots(groups), @needs)
-  if @can_win(substitutes) { @leader = Entry { groups, substitutes } }
+fn Contest.may_win(self, groups: [Int]) -> Bool {
+  to_beat = @leader?.substitutes else return true
+  if @floor is some(floor) { not floor.reaches(groups, to_beat) } else { to_beat > 0 }
 }
 
-fn Contest.can_win(self, substitutes: Count) -> Bool {
-  if @leader is some(leader) { substitutes < leader.substitutes } else { true }
+fn Contest.enter(edit self, take groups: List<Int>) {
+  (substitutes, bids) = search.fewest_substitutes(@catalog.lots(groups), @needs)
+  if edit @floor is some(floor) { floor.learn(bids) }
+  if @leader is some(leader) and leader.substitutes <= substitutes { return }
+  @leader = Entry { groups, substitutes }
 }

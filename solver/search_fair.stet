@@ -21,15 +21,15 @@ pub fn propose_fair(lots: [Lot], needs: [Count]) -> (Proposal, List<Distance>) {
   (Proposal { shares: search.into_shares(), is_scarce }, distances)
 }
 
-// Returns the fewest substitutes with which the lots can fill the most places.
-pub fn fewest_substitutes(lots: [Lot], needs: [Count]) -> Count {
+// Returns the fewest substitutes with which the lots can fill the most places, and the last bids.
+pub fn fewest_substitutes(lots: [Lot], needs: [Count]) -> (Count, List<Count>) {
   var search = Search.new(lots, needs, is_bidding: true)
   _ = search.bid_and_fill()
-  search.stocks.sum(stock => stock.holdings.sum(held => if stock.suits.has(held.requirement) {
-    0
-  } else {
-    held.units
-  }))
+  (search.stocks.sum(stock => stock.substitutes()), search.demands.map(demand => demand.bid))
+}
+
+fn Stock.substitutes(self) -> Count {
+  @holdings.sum(holding => if @suits.has(holding.requirement) { 0 } else { holding.units })
 }
 
 // Raises the bids for as long as that fills more places, and returns what can then be reached.

@@ -1,0 +1,36 @@
+import random
+import ./assignment { Lot }
+import ./best { best_assignment }
+import ./search { fewest_substitutes }
+
+test "a floor is never too high, and is exact for a choice that it has learned from" (seed: u64) {
+  var rng = random.new(seed), listed = Catalog.new()
+  scale = [1, 1 << 54][rng.below(2)]
+  needs = List<Count>.filled_by(1 + rng.below(8), _ => scale * rng.below(4))
+  for _ in 0..5 {
+    listed.add(List.filled_by(rng.below(2 * needs.size), _ => {
+      fits = Set.of(List.filled_by(1 + rng.below(3), _ => rng.below(needs.size))).keys()
+      split = rng.below(fits.size + 1)
+      Lot {
+        quantity: scale * (1 + rng.below(2)),
+        suits: fits[..split],
+        stands_in_for: fits[split..],
+      }
+    }))
+  }
+
+  shortfall = best_assignment(listed.lots([0, 1, 2, 3, 4]), needs).shortfall
+  enough = List
+    .filled_by(32, bits => [0, 1, 2, 3, 4].filter(group => ((bits >> group) & 1) == 1))
+    .filter(groups => best_assignment(listed.lots(groups), needs).shortfall == shortfall)
+
+  var least = Floor.new(listed, needs, shortfall)
+  for groups in enough {
+    least.learn(fewest_substitutes(listed.lots(groups), needs).1)
+  }
+
+  for groups in enough {
+    (substitutes, _) = fewest_substitutes(listed.lots(groups), needs)
+    expect least.reaches(groups, substitutes) and not least.reaches(groups, substitutes + 1)
+  }
+}
