@@ -2,11 +2,11 @@
 
 pub module
 
-part fullset_plan, fullset_rules, proofs/table, proofs/verdicts, proofs/order
+part fullset_plan, fullset_rules, proofs/table, proofs/verdicts, proofs/order, proofs/plans
 
 import ./solver/assignment {
-  Count, Lot, Share, is_best, is_fair, is_in_stock, is_most_sets, is_valid, makes_sets, total_units,
-  units_for, units_from,
+  Count, Lot, Share, is_best, is_fair, is_in_stock, is_most_sets, is_valid, makes_sets,
+  marked_limit, marked_within_supply, total_units, units_for, units_from, unmarked_needs,
 }
 import ./solver/best { Assignment, best_assignment, most_sets }
 import ./solver/catalog { Catalog }
@@ -170,7 +170,7 @@ pub fn check_groups<Item, K: Key + Copy>(
 
     prove group_key == key(items[members[0]])
     prove members == members_of(items, key, key(items[members[0]]))
-    match checklist.judge(group_key, items, members, needs) {
+    match checklist.judge(group_key, items, members, needs).0 {
       :qualified(group) => qualifying.push(group)
       :near_miss(miss) => near_misses.push(miss)
     }
@@ -241,22 +241,26 @@ fn members_by_key<Item, K: Key + Copy>(items: [Item], key: fn(Item) -> K) -> Map
 
 type Verdict<K> = qualified(Qualified<K>) | near_miss(NearMiss<K>)
 
-// Decides whether one group qualifies.
+// Decides whether one group qualifies, and marks the requirements that it has too few units for.
 fn Checklist.judge<Item, K: Copy>(
   self,
   take key: K,
   items: [Item],
   members: [Int],
   needs: [Count],
-) -> Verdict<K> fails InputError {
+) -> (Verdict<K>, List<Bool>) fails InputError {
   proved require are_members(items, members), @has_needs(needs)
   claim succeeds == @has_good_quantities(items, members)
   claim if fails error { @explains_quantities(items, members, error) }
   claim if succeeds {
-    match result {
+    match result.0 {
       :qualified(found) => identical(found.key, key) and @has_everything(items, members, found)
       :near_miss(miss) => identical(miss.key, key) and @falls_short(items, members, miss)
     }
+  }
+
+  claim if succeeds {
+    @is_bottleneck(items, members, total_filled(result.0.placements()), result.1)
   }
 
   group = @group(items, members)
@@ -268,6 +272,15 @@ fn Checklist.judge<Item, K: Copy>(
   prove range_list(0, needs.size).map(r => filled(placements, r))
     == range_list(0, needs.size).map(r => units_for(best.shares, r))
   prove @is_settled(items, members, placements)
+  proof scarce_is_bottleneck(
+    self,
+    items,
+    members,
+    group,
+    needs,
+    total_filled(placements),
+    best.is_scarce,
+  )
   if best.shortfall == 0 and group.forbidden.is_empty() {
     sets = most_sets(group.lots, needs)
     proof if sets is some(count) {
@@ -275,7 +288,7 @@ fn Checklist.judge<Item, K: Copy>(
     }
 
     prove every count in best.unfilled { count == 0 }
-    return :qualified(Qualified { key, sets, placements })
+    return (:qualified(Qualified { key, sets, placements }), best.is_scarce)
   }
 
   proof best_fills_most(self, items, members, group, needs, best.shares, placements)
@@ -286,13 +299,8 @@ fn Checklist.judge<Item, K: Copy>(
   prove needs == @requirements.map(requirement => requirement.count)
   lacks = @lacks(best)
   prove @lists_lacks(placements, lacks)
-  :near_miss(NearMiss {
-    key,
-    shortfall: best.shortfall,
-    lacks,
-    placements,
-    forbidden: group.forbidden,
-  })
+  miss = NearMiss { key, shortfall: best.shortfall, lacks, placements, forbidden: group.forbidden }
+  (:near_miss(miss), best.is_scarce)
 }
 
 // A group as the solver sees it. `sources` has the index of the item that each lot came from.
@@ -343,6 +351,7 @@ fn Checklist.group(self, items: [Item], members: [Int]) -> Group fails InputErro
   claim succeeds == @has_good_quantities(items, members)
   claim if fails error { @explains_quantities(items, members, error) }
   claim if succeeds { result.forbidden == @forbidden_among(items, members) }
+  claim if succeeds { result.units == @total_weight(items, members) }
   claim if succeeds { @describes(result, items, members) }
   claim if succeeds { result.lots == @table_of(items, members) }
   claim if succeeds and not @allows_reuse {

@@ -29,28 +29,77 @@ pub fn plan_groups<Item, K: Key + Copy>(
   key: fn(Item) -> K,
   checklist: Checklist<Item>,
 ) -> Plan<K> fails InputError {
+  spec helping = checklist.helping_members(items, key)
+
+  // Only groups that can help are used.
+  claim if succeeds {
+    every group in result.groups { checklist.can_help(items, members_of(items, key, group.key)) }
+  }
+
+  // The groups share placements that would be right for one group with all of their items, and all
+  // the groups that can help couldn't fill more places.
+  claim if succeeds {
+    members = members_of_any(items, key, result.groups.map(group => group.key))
+    any placements: List<Placement> {
+      divides(items, key, placements, result.groups)
+        and checklist.is_as_one_group(items, members, placements, result)
+        and checklist.fills_most(items, helping, placements)
+    }
+  }
+
+  // It refuses what checking does, and too large a total, with the true reason, and nothing else.
+  claim succeeds
+    == (checklist.has_good_counts()
+      and checklist.total_weight(items, helping) <= Int.max_value()
+      and every item in items {
+        checklist.has_good_quantities(items, members_of(items, key, key(item)))
+      })
+
+  claim if fails error {
+    checklist.explains_counts(error)
+      or checklist.explains_quantities(items, helping, error)
+      or any item in items {
+        checklist.explains_quantities(items, members_of(items, key, key(item)), error)
+      }
+  }
+
   needs = checklist.needs()
   (helpers, catalog) = checklist.helpers(items, key, needs)
   choice = choose_groups(catalog, needs)
-  keys = Set.of(choice.groups.map(group => helpers[group]))
+  chosen = Set.of(choice.groups.map(group => copy helpers.key_at(group)))
 
   // The chosen groups are judged as one, which needs no key of its own.
-  match checklist.judge(0, items, members_among(items, key, keys), needs) {
+  members = members_among(items, key, chosen)
+  proof chosen_can_help(checklist, items, key, helpers, chosen)
+  (verdict, is_scarce) = checklist.judge(0, items, members, needs)
+
+  // The choice isn't proved. But a further place could only be filled by a scarce requirement
+  // getting another unit.
+  if checklist.could_supply(items, key, helpers.difference(chosen), is_scarce) {
+    panic("the search left out a group that could fill another place")
+  }
+
+  plan = match verdict {
     :qualified(all) => Plan {
-      groups: contributions(items, key, keys, all.placements),
+      groups: contributions(items, key, chosen, all.placements),
       shortfall: 0,
       lacks: [],
       sets: all.sets,
       is_sure: choice.is_sure,
     }
     :near_miss(all) => Plan {
-      groups: contributions(items, key, keys, all.placements),
+      groups: contributions(items, key, chosen, all.placements),
       shortfall: all.shortfall,
       lacks: all.lacks,
       sets: none,
       is_sure: choice.is_sure,
     }
   }
+
+  proof verdict_as_plan(checklist, items, members, verdict, plan)
+  proof others_add_nothing(checklist, items, members, helping, verdict.placements(), is_scarce)
+  prove divides(items, key, verdict.placements(), plan.groups)
+  plan
 }
 
 // Returns the keys of the groups that can help, and what each of them offers.
@@ -59,17 +108,46 @@ fn Checklist.helpers<Item, K: Key + Copy>(
   items: [Item],
   key: fn(Item) -> K,
   needs: [Count],
-) -> (List<K>, Catalog) fails InputError {
+) -> (Set<K>, Catalog) fails InputError {
   from items, key
+  proved require @has_needs(needs)
+  spec helping = @helping_members(items, key)
+  claim if succeeds { @are_helpers(items, key, result.0) }
+  claim succeeds
+    == (@total_weight(items, helping) <= Int.max_value() and every item in items {
+      @has_good_quantities(items, members_of(items, key, key(item)))
+    })
 
-  var keys = List<K>(), catalog = Catalog.new(), units: i128 = 0
-  for group_key, members in members_by_key(items, key) {
+  claim if fails error {
+    @explains_quantities(items, helping, error) or any item in items {
+      @explains_quantities(items, members_of(items, key, key(item)), error)
+    }
+  }
+
+  groups = members_by_key(items, key)
+  var keys = Set<K>(), catalog = Catalog.new(), units: i128 = 0
+  for group_key, members in groups {
+    invariant every k in keys {
+      groups.has(k) and not _rest.has(k) and @can_help(items, groups[k])
+    }
+
+    invariant every k, own in groups { _rest.has(k) or keys.has(k) or not @can_help(items, own) }
+    invariant every k, own in groups { _rest.has(k) or @has_good_quantities(items, own) }
+    invariant units == @total_weight(items, members_of_any(items, key, keys.keys()))
+
+    prove group_key == key(items[members[0]])
+    prove members == members_of(items, key, key(items[members[0]]))
     group = @group(items, members)
+    proof lots_can_help(self, items, members, group, needs)
     if not group.can_help(needs) { continue }
-    keys.push(group_key)
+    proof weigh_one_more(self, items, key, keys.keys(), group_key)
+    keys.add(group_key)
     units += group.units
     catalog.add(take group.lots)
   }
+
+  prove @are_helpers(items, key, keys)
+  proof helpers_are_helping(self, items, key, keys)
 
   // This comes last, so that any one group's fault is reported as `check_groups` would report it.
   if units > Int.max_value() { fail :too_many_units }
@@ -77,6 +155,8 @@ fn Checklist.helpers<Item, K: Key + Copy>(
 }
 
 fn Group.can_help(self, needs: [Count]) -> Bool {
+  claim result == (@forbidden.is_empty() and @fits_a_place(needs))
+
   @forbidden.is_empty()
     and @lots.any(
       lot => lot.suits.any(r => needs[r] > 0) or lot.stands_in_for.any(r => needs[r] > 0)
@@ -84,13 +164,51 @@ fn Group.can_help(self, needs: [Count]) -> Bool {
 }
 
 // Returns the indexes of the items that have one of these keys.
-fn members_among<Item, K: Key>(items: [Item], key: fn(Item) -> K, keys: Set<K>) -> List<Int> {
+fn members_among<Item, K: Key + Copy>(
+  items: [Item],
+  key: fn(Item) -> K,
+  keys: Set<K>,
+) -> List<Int> {
+  claim result == members_of_any(items, key, keys.keys()), are_members(items, result)
+
   var members = List<Int>()
   for at, item in items {
+    invariant members == range_list(0, at).filter(i => keys.keys().has(key(items[i])))
+    invariant are_members(items[..at], members)
+
     if keys.has(key(item)) { members.push(at) }
   }
 
   members
+}
+
+// Returns whether a marked requirement accepts an item that's in stock in one of these groups.
+fn Checklist.could_supply<Item, K: Key>(
+  self,
+  items: [Item],
+  key: fn(Item) -> K,
+  keys: Set<K>,
+  marks: [Bool],
+) -> Bool {
+  claim result or every item in items { not keys.has(key(item)) or @is_useless(item, marks) }
+
+  marks.has(true) and items.any(item => keys.has(key(item)) and @is_useful(item, marks))
+}
+
+fn Checklist.is_useful(self, item: Item, marks: [Bool]) -> Bool {
+  claim result or @is_useless(item, marks)
+
+  prove @units(item) == @quantity(item)
+  if @quantity(item) <= 0 { return false }
+  for at, requirement in @requirements {
+    invariant every r in 0..at { marks.get(r) != true or not @requirements[r].accepts(item) }
+
+    if marks.get(at) != true { continue }
+    prove requirement.prefers(item) == requirement.test(item)
+    if requirement.test(item) or passes_any(requirement.substitutes, item) { return true }
+  }
+
+  false
 }
 
 // Gives each placement to the group that its item is in.
@@ -101,9 +219,16 @@ fn contributions<Item, K: Key + Copy>(
   placements: [Placement],
 ) -> List<Contribution<K>> {
   from keys
+  claim result.map(group => group.key) == (old keys).keys()
+  claim divides(items, key, placements, result)
 
-  var groups = keys.map(group_key => Contribution { key: group_key, placements: [] })
-  for placement in placements {
+  var groups = keys.keys().map(group_key => Contribution { key: group_key, placements: [] })
+  for done, placement in placements {
+    invariant groups.size == keys.size and every i, group in groups { group.key == keys.key_at(i) }
+    invariant every group in groups {
+      group.placements == placements_of(items, key, placements[..done], group.key)
+    }
+
     at = keys.position(key(items[placement.item])) else panic("only chosen groups are placed")
     groups[at].placements.push(placement)
   }

@@ -275,3 +275,73 @@ spec fn Checklist.explains_quantities(
     else => false
   }
 }
+
+// The group holds nothing forbidden, and has an item in stock that a requirement with places
+// accepts.
+spec fn Checklist.can_help(self, items: [Item], members: [Int]) -> Bool {
+  opaque
+
+  @forbidden_among(items, members).is_empty() and any at in members {
+    items.get(at) is some(item)
+      and @units(item) > 0
+      and any requirement in @requirements { requirement.count > 0 and requirement.accepts(item) }
+  }
+}
+
+// The indexes of the items of all the groups that can help.
+spec fn Checklist.helping_members<Item, K: Key>(
+  self,
+  items: [Item],
+  key: fn(Item) -> K,
+) -> List<Int> {
+  range_list(0, items.size).filter(at => @can_help(items, members_of(items, key, key(items[at]))))
+}
+
+// The indexes of the items that have one of these keys.
+spec fn members_of_any<Item, K: Key>(items: [Item], key: fn(Item) -> K, keys: [K]) -> List<Int> {
+  range_list(0, items.size).filter(at => keys.has(key(items[at])))
+}
+
+// The placements that use the items with this key.
+spec fn placements_of<Item, K: Key>(
+  items: [Item],
+  key: fn(Item) -> K,
+  placements: [Placement],
+  group_key: K,
+) -> List<Placement> {
+  placements.filter(placement => items.get(placement.item) is some(item) and key(item) == group_key)
+}
+
+// Each group is listed once, with just those of the placements that use its own items.
+spec fn divides<Item, K: Key>(
+  items: [Item],
+  key: fn(Item) -> K,
+  placements: [Placement],
+  groups: [Contribution<K>],
+) -> Bool {
+  every i, group in groups {
+    (every earlier in groups[..i] { earlier.key != group.key })
+      and group.placements == placements_of(items, key, placements, group.key)
+  }
+}
+
+// All that's promised of a plan whose groups have these members and these placements between them.
+spec fn Checklist.is_as_one_group<Item, K>(
+  self,
+  items: [Item],
+  members: [Int],
+  placements: [Placement],
+  plan: Plan<K>,
+) -> Bool {
+  opaque
+
+  @allows(items, members, placements)
+    and @marks_substitutes(items, placements)
+    and plan.shortfall
+      == @requirements.sum(requirement => requirement.count) - total_filled(placements)
+    and @lists_lacks(placements, plan.lacks)
+    and (@allows_reuse or @is_fair(items, placements))
+    and (plan.sets is none)
+      == (plan.shortfall > 0 or @requirements.all(requirement => requirement.count == 0))
+    and if plan.sets is some(sets) { @counts_sets(items, members, sets) } else { true }
+}

@@ -2,7 +2,9 @@
 // an item that carries its own key, its quantity and the tests that it passes, and can stand in for
 // any caller's.
 
-import ./fullset { Checklist, InputError, Report, check_groups, order_changes_no_lack }
+import ./fullset {
+  Checklist, InputError, Plan, Report, check_groups, order_changes_no_lack, plan_groups,
+}
 
 pub data Item { key: Int, quantity: Int, passes: List<Int> }
 
@@ -16,6 +18,10 @@ pub fn own_quantity() -> fn(Item) -> Int { quantity_of }
 
 pub fn check_items(items: [Item], checklist: Checklist<Item>) -> Report<Int> fails InputError {
   check_groups(items, key_of, checklist)
+}
+
+pub fn plan_items(items: [Item], checklist: Checklist<Item>) -> Plan<Int> fails InputError {
+  plan_groups(items, key_of, checklist)
 }
 
 pub proof fn order_is_ignored(items: [Item], shuffled: [Item], checklist: Checklist<Item>) {

@@ -128,3 +128,13 @@ proof fn supply_is_sum(lots: [Lot], is_scarce: [Bool], end: Int) {
 
   if end > 0 { supply_is_sum(lots, is_scarce, end - 1) }
 }
+
+// The marked requirements can at most use up the lots that fit them.
+pub proof fn marked_within_supply(lots: [Lot], needs: [Count], marks: [Bool], shares: [Share]) {
+  require is_in_stock(lots, needs.size, shares)
+  require every share in shares { marks.get(share.requirement) == true }
+  claim total_units(shares) <= marked_supply(lots, marks)
+
+  scarce_within_supply(lots, needs, marks, shares, lots.size)
+  supply_is_sum(lots, marks, lots.size)
+}

@@ -20,6 +20,7 @@ pub data Assignment {
 // The needs have to add up to an Int, and so do the quantities of lots that are alike.
 pub fn best_assignment(lots: [Lot], needs: [Count]) -> Assignment {
   claim is_best(lots, needs, result.shares)
+  claim total_units(result.shares) >= marked_limit(lots, needs, result.is_scarce)
   claim is_fair(lots, needs, result.shares)
   claim settles_on(lots, needs, range_list(0, needs.size).map(r => units_for(result.shares, r)))
   claim result.shortfall == needs.sum() - total_units(result.shares)

@@ -42,6 +42,7 @@ fn Contest.try_all(edit self, chosen: [Int], tally: Tally) {
   for group in (chosen.last() else -1) + 1..=@catalog.offers.size - missing {
     groups = chosen + [group]
     if missing > 1 {
+      // allow(deep-input): no choice that's tried has more than 12 groups.
       @try_all(groups, (copy tally).plus([group]))
     } else if @may_win(groups) and (copy tally).plus([group]).shortfall == @shortfall {
       @enter(groups)
