@@ -135,6 +135,7 @@ pub proof fn marked_within_supply(lots: [Lot], needs: [Count], marks: [Bool], sh
   require every share in shares { marks.get(share.requirement) == true }
   claim total_units(shares) <= marked_supply(lots, marks)
 
+  // This is `scarce_within_supply`, with the supply written as a sum.
   scarce_within_supply(lots, needs, marks, shares, lots.size)
   supply_is_sum(lots, marks, lots.size)
 }
