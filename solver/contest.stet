@@ -19,7 +19,8 @@ type Contest {
 }
 
 // Of the choices of `size` groups that leave just this shortfall, returns the one that needs the
-// fewest substitutes, or the earliest of those. No choice may leave less.
+// fewest substitutes, or the earliest of those. No choice may leave less. `empty` is the catalog's
+// tally with no groups.
 pub fn best_of_size(
   catalog: Catalog,
   needs: [Count],

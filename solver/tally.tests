@@ -18,7 +18,10 @@ test "a later group's unit can make all the earlier ones move" {
 // `best_assignment` checks its own answer, so it can judge problems that are too large for a model.
 test "after each group, the shortfall is that of all the lots so far" (seed: u64) {
   var rng = random.new(seed)
-  needs = List<Count>.filled_by(1 + rng.below(30), _ => rng.below(9))
+
+  // The larger problems need more than one word for a bit set.
+  most_needs = [30, 150][rng.below(2)]
+  needs = List<Count>.filled_by(1 + rng.below(most_needs), _ => rng.below(9))
   groups = List.filled_by(12, _ => List.filled_by(rng.below(needs.size), _ => {
     fits = Set.of(List.filled_by(rng.below(4), _ => rng.below(needs.size))).keys()
     split = rng.below(fits.size + 1)
