@@ -3,6 +3,7 @@
 Finds the groups that have everything: the suppliers that stock every part, or the crews that hold
 every needed skill. You pass a flat list, a grouping key and a checklist. You get the groups that
 qualify, how many complete sets each could supply, and the others ranked by how little they lack.
+If none has everything, you can ask for a [plan](#plans): a few groups that have it between them.
 
 An item fills only one place. If it could fill several, items are rearranged until as many places
 as possible are filled, so their order never decides whether a group qualifies.
@@ -83,11 +84,85 @@ tests are rearranged together, so if few are alike, it can take five seconds and
 quantities cost little extra. With reuse, allow about 130 bytes for each item and each requirement
 that accepts it, which is 2.6 GB if all 20 accept all the items.
 
+## Plans
+
+`plan_groups` takes the same arguments, and picks a few groups that together fill as much as can be
+filled.
+
+```stet
+import local/fullset { Checklist, Requirement, plan_groups }
+
+data Row { supplier: Text, part: Text, stock: Int }
+
+fn is_part(row: Row, part: Str) -> Bool { row.part == part }
+fn stock(row: Row) -> Int { row.stock }
+
+fn main() {
+  rows = [
+    Row { supplier: "Acme", part: "motor", stock: 1 },
+    Row { supplier: "Acme", part: "bolt", stock: 1 },
+    Row { supplier: "Birch", part: "bolt", stock: 3 },
+    Row { supplier: "Birch", part: "board", stock: 2 },
+    Row { supplier: "Cole", part: "board", stock: 2 },
+  ]
+
+  kit = Checklist<Row> {
+    requirements: [
+      Requirement { name: "motor", test: is_part(_, "motor") },
+      Requirement { name: "bolt", test: is_part(_, "bolt"), count: 4 },
+      Requirement { name: "board", test: is_part(_, "board"), count: 2 },
+    ],
+    quantity: stock,
+  }
+
+  plan = plan_groups(rows, row => row.supplier, kit)
+  for group in plan.groups {
+    order = group.placements.map(placement => "{placement.count} x {rows[placement.item].part}")
+    Console.print("{group.key}: {order.join(", ")}")
+  }
+
+  for lack in plan.lacks { Console.print("still lacking: {lack.count} x {lack.name}") }
+}
+```
+
+This prints `Acme: 1 x motor, 1 x bolt` and `Birch: 3 x bolt, 2 x board`.
+
+A group *can help* if it holds nothing forbidden, and has an item in stock that some requirement
+with places accepts. A plan only uses such groups. Its groups are always *enough*: they fill as many
+places as all that can help would. And without any one of them, the rest would fill fewer.
+
+| You get | What it holds |
+|-|-|
+| `plan.groups` | Each group's `key` and its own `placements` for one set, in the order in which the keys first appear. It's empty if no place can be filled. |
+| `plan.shortfall`, `plan.lacks` | The places that stay unfilled. Like the placements and the sets, they follow the rules above, as if the plan's groups were one. |
+| `plan.sets` | How many complete sets its groups could supply together, or none if it lacks something or a set has no places. |
+| `plan.is_sure` | Whether it's sure that no fewer groups would do. |
+
+**A limit:** the *best* plan has the fewest groups, then the fewest substitutes, and then the
+earliest groups. You get that plan, marked as sure, if any of these holds:
+- One group, or none, is enough.
+- Two are enough, and at most 100 can help.
+- Three are enough, and at most 40 can help.
+- At most 12 can help.
+
+Otherwise you may get another, and `is_sure` only speaks of its number of groups. It has no more of
+them than you'd get by repeatedly adding the group that fills the most further places, taking the
+earliest on a tie. The same input always gives the same plan.
+
+`plan_groups` fails wherever `check_groups` does, with the same error. It also fails with
+`:too_many_units` if all the groups that can help have too large a total for one group.
+
+With 40 or 500 suppliers of 2,000 rows each and 300 requirements, a plan usually takes one to ten
+seconds, and picking 200 of 2,000 small sellers takes a fraction of one. It's slower if nearly every
+row passes a different set of tests, and a hundred or so requirements accept each. That can take
+half a minute and 2 GB. If such a plan also needs 50 or more of those suppliers and nearly all of
+their stock, it takes minutes and up to 3.5 GB, as checking their rows as one group would.
+
 ## What's proved, checked and tested
 
-The claims are on `check_groups` and `order_changes_no_lack`, in [fullset.stet](fullset.stet). They
-speak of your items, your checklist and the report, in words that
-[fullset_rules.stet](fullset_rules.stet) defines.
+The claims are on `check_groups` and `order_changes_no_lack`, in [fullset.stet](fullset.stet), and
+on `plan_groups`, in [fullset_plan.stet](fullset_plan.stet). They speak of your items, your
+checklist and the answer, in words that [fullset_rules.stet](fullset_rules.stet) defines.
 
 **Checked on every call.** The search for an assignment isn't proved. Each of its answers goes
 through a check, and the call panics if that fails. It's proved that any report which you do get has
@@ -105,18 +180,26 @@ these properties, with or without reuse:
   limit above says.
 - If the same items come in another order, each near miss is still one, and has the same `lacks`.
 
+The choice of a plan's groups isn't proved either, and is checked in the same way. In any plan that
+you do get:
+- Its groups are enough. All that can help couldn't fill more places.
+- Its placements, shortfall, lacks and sets have the properties above, apart from the last, as if
+  its groups were one. So it promises no unit twice without reuse.
+
 **Proved,** for calls that don't panic:
 - Each item's key is in the report exactly once, and no other key is. Each group is judged on all
   the items that have its key, and on no others.
 - `miss.forbidden` lists exactly the group's forbidden items that are in stock.
 - Near misses are ranked by shortfall, and then by their number of forbidden items.
+- A plan only has groups that can help, and so none that holds something forbidden. Each is listed
+  once, with just the placements that use its own items.
 - A call fails exactly on the bad inputs above, and the error names a fault that the input has.
 
 **Where the proofs stop.** They say nothing of a call that panics or never ends. Generic code is
 only proved for the item types, keys and tests that this package gives it. So
 [proved.stet](proved.stet) gives it an item with any Int as its key, any quantity and any answers to
 the tests. To have the claims proved for your own types, put a claim on your function that calls
-`check_groups`. Your tests then have to be proved not to panic.
+`check_groups` or `plan_groups`. Your tests then have to be proved not to panic.
 
 **Only tested:**
 - The search always ends, and passes the checks. That's tried on every way that three requirements
@@ -125,6 +208,11 @@ the tests. To have the claims proved for your own types, put a claim on your fun
 - A group's placements use the fewest substitutes, groups that tie come in the order in which their
   keys first appear, and no placement has a count of 0. Those are compared with a model that tries
   every assignment, as are the properties above.
+- A plan has no needless group, lists its groups in order, uses the fewest substitutes that they
+  allow, is the best or is small enough as its limit says, and is never wrongly sure. Those are
+  compared with a model that tries every choice of groups, as far as the limit goes.
+- Of several faults in an input, a plan reports the one that checking does.
+- Plans of the usual kinds, at the sizes above, take less than a minute.
 - Rearranging doesn't dwarf the time that it takes to try the items.
 - An item counts as one unit if you give no `quantity`.
 - The wording of the errors.
