@@ -1,0 +1,77 @@
+// Draws large inputs for plans, and times them. None should take more than a few seconds when
+// optimized, and one that takes a minute is stopped.
+
+import fullset { Checklist, Plan, Requirement, plan_groups }
+import random
+import tasks
+
+// Each bit of `marks` says whether the part has some certificate. They make nearly every row
+// different from the others.
+pub data Row { supplier: Int, size: Int, marks: Int }
+data WrongAnswer { title: Text }
+data Stopped { title: Text, why: Text }
+
+pub const size_count = 300
+const rows_each = 2000
+
+fn fits(row: Row, smallest: Int, largest: Int, marks: Int) -> Bool {
+  smallest <= row.size <= largest and (row.marks & marks) == marks
+}
+
+// What a requirement accepts, besides or instead of its own size.
+pub type Shape = own_size | next_size | any_larger | marked_substitutes | marked_or_larger
+
+pub fn Shape.checklist(self, count: Int) -> Checklist<Row> {
+  requirements = List.filled_by(size_count, size => {
+    own = Requirement<Row> { name: "{size}", test: fits(_, size, size, 0), count }
+    mark = 1 << (size % 60)
+    match self {
+      :own_size => own
+      :next_size => Requirement { ..own, substitutes: [fits(_, size + 1, size + 1, 0)] }
+      :any_larger => Requirement { ..own, test: fits(_, size, size_count, 0) }
+      :marked_substitutes => Requirement {
+        ..own,
+        substitutes: [fits(_, size / 2, size_count, mark)],
+      }
+      :marked_or_larger => Requirement { ..own, test: fits(_, size, size_count, mark) }
+    }
+  })
+
+  Checklist { requirements }
+}
+
+// The sizes are drawn, except that the last `even` suppliers have them in turn, with every mark.
+pub fn draw_rows(supplier_count: Int, even: Int) -> List<Row> {
+  var rng = random.new(1)
+  List.filled_by(supplier_count * rows_each, at => {
+    supplier = at / rows_each
+    if supplier >= supplier_count - even {
+      return Row { supplier, size: at % size_count, marks: -1 }
+    }
+
+    marks = rng.below(1 << 60) | rng.below(1 << 60) | rng.below(1 << 60)
+    Row { supplier, size: rng.below(size_count), marks }
+  })
+}
+
+pub fn run(title: Str, rows: [Row], checklist: Checklist<Row>, is_right: fn(Plan<Int>) -> Bool) {
+  start = Clock.monotonic()
+  limits = tasks.Limits { cpu: :total(60s) }
+  plan = tasks.isolated(
+    limits: limits,
+    () => plan_groups(rows, row => row.supplier, checklist),
+  ) catch tasks.StopReport(why) {
+    fail Stopped { title, why: "{why}" }
+  }
+
+  Console.print("{title}: {Clock.monotonic() - start}")
+  if not is_right(plan) { fail WrongAnswer { title } }
+}
+
+pub fn has_everything(plan: Plan<Int>, group_count: Int) -> Bool {
+  plan.shortfall == 0 and plan.groups.size == group_count
+}
+
+pub fn has_no_substitute(plan: Plan<Int>) -> Bool {
+  plan.groups.all(group => group.placements.all(placement => not placement.is_substitute))
+}
