@@ -1,7 +1,13 @@
 # Notes
 
 ## Open questions about the spec
-None.
+- May a plan keep a named group only to avoid substitutes? Rule 12 says no, so it doesn't. The added
+  groups are chosen as if all the named ones that can help were used, and then the needless named
+  ones are left out. So a plan can end up with more substitutes than were counted. Say that I need 4
+  bolts, for which screws will do, and 1 board. I name Home, which has 4 bolts. Acme has 4 screws
+  and a board, and Birch has a board. Beside Home, neither needs a substitute, so the earlier, Acme,
+  is added. That makes Home needless, and the plan is Acme with its screws, though Home and Birch
+  would have had none.
 
 ## Rules that must always hold
 1. Nothing of mine is promised twice: no item fills two places unless I allow reuse, and it only
@@ -23,14 +29,21 @@ None.
 11. A requirement has a count, and an item may stand for several identical units, as a row of stock
     does. Each unit counts as an item, except that near misses with the same shortfall are ranked by
     their forbidden rows, since each row is one thing to deal with.
-12. No group in a plan is needless: without any one of them, the rest would fill fewer places.
+12. No group in a plan is needless, even one that I name: without any one of them, the rest would
+    fill fewer places.
 13. A plan never leaves more places unfilled than all the groups that can help would leave together.
     A group can help if it holds nothing forbidden, and has an item in stock that some requirement
     with places accepts.
 14. A plan promises nothing twice unless I allow reuse, and takes nothing from a group that holds
-    something forbidden.
+    something forbidden, even one that I name.
 15. A plan's placements, shortfall, lacks and sets keep the rules above, as if its groups were one.
-16. A plan is never wrongly sure that no fewer groups would do.
+16. A plan is never wrongly sure that no fewer added groups would do. An added group is one that I
+    didn't name.
+17. What a plan lacks never depends on the order of my rows.
+18. If a plan can get all that it needs from the groups that I name, it adds no other.
+19. Naming groups never leaves more places unfilled than naming none.
+20. If I name no group, I get the same plan as if I'd given no list. The order of my list doesn't
+    matter, and a key that no item has is ignored.
 
 ## Other rules that a user would notice
 - A group exists only if some item has its key, so an empty list gives an empty report.
@@ -43,5 +56,5 @@ None.
 - No quantity means "unlimited". Too large a total is refused, even if no requirement accepts the
   row that makes it so.
 - The memory that reuse takes, which README.md gives, is acceptable.
-- A plan's lacks are those of its own groups. Other groups that fill as many places might leave
-  different ones unfilled, so the order in which the keys first appear can change them.
+- The slow kind of plan that README.md describes is acceptable, and so is "not sure" past its limit.
+- Too large a total for a plan has the same error, in the same words, as for one group.
