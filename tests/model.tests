@@ -441,6 +441,19 @@ test "plans among very many groups are the best or are good enough" (seed: u64) 
   random_plan_case(edit rng, [60, 160][rng.below(2)]).expect_plan()
 }
 
+test "the order of the items changes nothing that a plan lacks" (seed: u64) {
+  var rng = random.new(seed)
+  for _ in 0..20 {
+    var case = random_plan_case(edit rng, rng.below(16))
+
+    // Larger counts leave some requirements short, even among many groups.
+    for edit line in case.checklist.requirements { line.count *= [1, 1, 5][rng.below(3)] }
+    before = case.plan().lacks
+    rng.shuffle(edit case.items)
+    expect case.plan().lacks == before
+  }
+}
+
 test "a plan fails where checking does, and else only if the total is too large" (seed: u64) {
   var rng = random.new(seed)
   var case = random_plan_case(edit rng, 4)
