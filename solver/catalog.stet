@@ -9,11 +9,13 @@ pub data Kind { suits: List<Int>, stands_in_for: List<Int> }
 
 pub fn Kind.fits(self) -> List<Int> { @suits + @stands_in_for }
 
+// How many units there are of each kind.
+pub type Offer = Map<Int, Count>
+
 pub type Catalog {
   // A kind's number is its position here.
   kinds: Map<Kind, Int>,
-  // For each group, how many units it has of each kind.
-  pub readonly offers: List<Map<Int, Count>>,
+  pub readonly offers: List<Offer>,
 }
 
 pub fn Catalog.new() -> Catalog { Catalog { kinds: Map(), offers: [] } }
@@ -33,14 +35,18 @@ pub fn Catalog.add(edit self, take lots: List<Lot>) {
 pub fn Catalog.kind_count(self) -> Size { @kinds.size }
 pub fn Catalog.kind(self, number: Int) -> read Kind { @kinds.key_at(number) }
 
-// Returns what these groups offer between them, with one lot for each kind.
-pub fn Catalog.lots(self, groups: [Int]) -> List<Lot> {
-  var merged = Map<Int, Count>()
+// Returns what these groups offer between them, on top of another offer.
+pub fn Catalog.merged(self, groups: [Int], take offer: Offer = Map()) -> Offer {
   for group in groups {
-    for kind, units in @offers[group] { merged.get_or_insert(kind, 0) += units }
+    for kind, units in @offers[group] { offer.get_or_insert(kind, 0) += units }
   }
 
-  merged.map((kind, quantity) => Lot {
+  offer
+}
+
+// Returns the same, with one lot for each kind.
+pub fn Catalog.lots(self, groups: [Int], take offer: Offer = Map()) -> List<Lot> {
+  @merged(groups, offer).map((kind, quantity) => Lot {
     quantity,
     suits: @kind(kind).suits,
     stands_in_for: @kind(kind).stands_in_for,

@@ -4,6 +4,7 @@
 import ./assignment { Count }
 import ./catalog { Catalog }
 import ./contest { best_of_size }
+import ./pool { Pool }
 import ./tally { Tally }
 
 // The groups are in rising order. `is_sure` says that no fewer would be enough.
@@ -19,12 +20,17 @@ table largest_tried(group_count: Int) -> Int {
 
 // The needs have to add up to an Int, and so do the catalog's quantities.
 pub fn choose_groups(catalog: Catalog, needs: [Count]) -> Choice {
-  empty = Tally.new(catalog, needs)
-  (greedy, shortfall) = choose_greedily(empty, catalog.offers.size)
-  groups = without_needless(empty, greedy, shortfall).sorted()
-  largest = largest_tried(catalog.offers.size)
+  groups = List.filled_by(catalog.offers.size, group => group)
+  choose_fewest(Pool { catalog, needs, groups, given: Map() }, Tally.new(catalog, needs))
+}
+
+// Here and below, `start` has counted just what the pool is given.
+fn choose_fewest(pool: Pool, start: Tally) -> Choice {
+  (greedy, shortfall) = choose_greedily(start, pool.groups)
+  groups = without_needless(start, greedy, shortfall).sorted()
+  largest = largest_tried(pool.groups.size)
   for size in 1..=min(largest, groups.size) {
-    if best_of_size(catalog, needs, empty, size, shortfall) is some(best) {
+    if best_of_size(pool, start, size, shortfall) is some(best) {
       return Choice { groups: best, is_sure: true }
     }
   }
@@ -42,8 +48,8 @@ fn is_better(a: Gain, b: Gain) -> Bool { (-a.places, a.group) < (-b.places, b.gr
 //
 // A group's gain never grows as others are added, so it's only tried again while its last gain
 // would win.
-fn choose_greedily(take tally: Tally, group_count: Int) -> (List<Int>, Count) {
-  untried = List.filled_by(group_count, group => Gain { group, places: tally.shortfall })
+fn choose_greedily(take tally: Tally, candidates: [Int]) -> (List<Int>, Count) {
+  untried = candidates.map(group => Gain { group, places: tally.shortfall })
   var queue = Heap.of(untried, is_better), groups = List<Int>()
   while tally.shortfall > 0 and queue.pop(is_better)?.group is some(group) {
     trial = tally.plus([group])

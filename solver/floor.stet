@@ -2,31 +2,33 @@
 // count them. Every choice here leaves the same shortfall.
 
 import ./assignment { Count }
-import ./catalog { Catalog }
+import ./catalog { Offer }
+import ./pool { Pool }
 
 // A choice needs at least as many substitutes as the target, less what its groups are worth.
-type Valuation { target: i128, worths: List<i128> }
+type Valuation { target: i128, worths: Map<Int, i128> }
 
 pub type Floor {
-  catalog: read Catalog,
-  needs: [Count],
+  pool: read Pool,
   shortfall: Count,
-  // For each group, how many of its units suit each requirement.
-  suited: List<List<Count>>,
+  // How many of the given units suit each requirement, and the same for each group.
+  suited_given: List<Count>,
+  suited: Map<Int, List<Count>>,
   valuations: List<Valuation> = [],
 }
 
-pub fn Floor.new(catalog: Catalog, needs: [Count], shortfall: Count) -> Floor {
-  suited = catalog.offers.map(offer => {
-    var supply = List<Count>.filled(needs.size, 0)
-    for kind, units in offer {
-      for requirement in catalog.kind(kind).suits { supply[requirement] += units }
-    }
+pub fn Floor.new(pool: Pool, shortfall: Count) -> Floor {
+  suited = Map.of(pool.groups, group => (group, suited_units(pool, pool.catalog.offers[group])))
+  Floor { pool, shortfall, suited_given: suited_units(pool, pool.given), suited }
+}
 
-    supply
-  })
+fn suited_units(pool: Pool, offer: Offer) -> List<Count> {
+  var supply = List<Count>.filled(pool.needs.size, 0)
+  for kind, units in offer {
+    for requirement in pool.catalog.kind(kind).suits { supply[requirement] += units }
+  }
 
-  Floor { catalog, needs, shortfall, suited }
+  supply
 }
 
 // Returns true only if the groups need this many substitutes, or more.
@@ -39,10 +41,12 @@ pub fn Floor.reaches(self, groups: [Int], substitutes: Count) -> Bool {
 
 // Returns how many places would have no unit that suits them, even if requirements didn't compete.
 fn Floor.unsuited_places(self, groups: [Int]) -> Count {
-  var places = 0
-  for requirement, need in @needs {
-    places += max(need - groups.sum(group => @suited[group][requirement]), 0)
+  var supply = copy @suited_given, places = 0
+  for group in groups {
+    for requirement, units in @suited[group] { supply[requirement] += units }
   }
+
+  for requirement, need in @pool.needs { places += max(need - supply[requirement], 0) }
 
   places
 }
@@ -54,21 +58,23 @@ fn Floor.unsuited_places(self, groups: [Int]) -> Count {
 // for the filled places, less the prices of all the units, are a floor. That holds for any bids,
 // and is exact for the choice that they came from.
 pub fn Floor.learn(edit self, bids: [Count]) {
+  catalog = @pool.catalog
   var target = -i128(@shortfall) * (bids.max() else 0)
-  for requirement, need in @needs { target += i128(need) * bids[requirement] }
-  prices = List.filled_by(@catalog.kind_count(), number => {
-    kind = @catalog.kind(number)
+  for requirement, need in @pool.needs { target += i128(need) * bids[requirement] }
+  prices = List.filled_by(catalog.kind_count(), number => {
+    kind = catalog.kind(number)
     var price = 0
     for requirement in kind.suits { price = max(price, bids[requirement]) }
     for requirement in kind.stands_in_for { price = max(price, bids[requirement] - 1) }
     price
   })
 
-  worths = @catalog.offers.map(offer => {
-    var worth: i128 = 0
-    for kind, units in offer { worth += i128(units) * prices[kind] }
-    worth
-  })
+  worths = Map.of(@pool.groups, group => (group, worth_of(catalog.offers[group], prices)))
+  @valuations.push(Valuation { target: target - worth_of(@pool.given, prices), worths })
+}
 
-  @valuations.push(Valuation { target, worths })
+fn worth_of(offer: Offer, prices: [Int]) -> i128 {
+  var worth: i128 = 0
+  for kind, units in offer { worth += i128(units) * prices[kind] }
+  worth
 }

@@ -1,13 +1,14 @@
 import random
 import ./assignment { Lot }
 import ./best { best_assignment }
+import ./catalog { Catalog }
 import ./search { fewest_substitutes }
 
 test "a floor is never too high, and is exact for a choice that it has learned from" (seed: u64) {
   var rng = random.new(seed), listed = Catalog.new()
   scale = [1, 1 << 54][rng.below(2)]
   needs = List<Count>.filled_by(1 + rng.below(8), _ => scale * rng.below(4))
-  for _ in 0..5 {
+  for _ in 0..6 {
     listed.add(List.filled_by(rng.below(2 * needs.size), _ => {
       fits = Set.of(List.filled_by(1 + rng.below(3), _ => rng.below(needs.size))).keys()
       split = rng.below(fits.size + 1)
@@ -19,18 +20,19 @@ test "a floor is never too high, and is exact for a choice that it has learned f
     }))
   }
 
-  shortfall = best_assignment(listed.lots([0, 1, 2, 3, 4]), needs).shortfall
+  given = if rng.below(2) == 0 { listed.merged([5]) } else { Map() }
+  all = [0, 1, 2, 3, 4]
+  five = Pool { catalog: listed, needs, groups: all, given }
+  shortfall = best_assignment(five.lots(all), needs).shortfall
   enough = List
-    .filled_by(32, bits => [0, 1, 2, 3, 4].filter(group => ((bits >> group) & 1) == 1))
-    .filter(groups => best_assignment(listed.lots(groups), needs).shortfall == shortfall)
+    .filled_by(32, bits => all.filter(group => ((bits >> group) & 1) == 1))
+    .filter(groups => best_assignment(five.lots(groups), needs).shortfall == shortfall)
 
-  var least = Floor.new(listed, needs, shortfall)
-  for groups in enough {
-    least.learn(fewest_substitutes(listed.lots(groups), needs).1)
-  }
+  var least = Floor.new(five, shortfall)
+  for groups in enough { least.learn(fewest_substitutes(five.lots(groups), needs).1) }
 
   for groups in enough {
-    (substitutes, _) = fewest_substitutes(listed.lots(groups), needs)
+    (substitutes, _) = fewest_substitutes(five.lots(groups), needs)
     expect least.reaches(groups, substitutes) and not least.reaches(groups, substitutes + 1)
   }
 }
