@@ -14,7 +14,7 @@ pub data Plan<K> {
   lacks: List<Lack>,
   // This is none if the plan lacks something, or if a set has no places to fill.
   sets: Int?,
-  // Whether it's sure that no fewer groups would do.
+  // Whether it's sure that no fewer added groups would do, which are those that weren't named.
   is_sure: Bool,
 }
 
@@ -22,12 +22,16 @@ pub data Plan<K> {
 // group can help if it holds nothing forbidden, and has an item in stock that some requirement with
 // places accepts.
 //
+// It turns first to the groups whose keys are in `named`, and adds as few others as it can. A named
+// group is still left out if it can't help, or is needless.
+//
 // It fails as `check_groups` does, and also with `:too_many_units` if the groups that can help have
 // too large a total for one group.
 pub fn plan_groups<Item, K: Key + Copy>(
   items: [Item],
   key: fn(Item) -> K,
   checklist: Checklist<Item>,
+  named: [K] = [],
 ) -> Plan<K> fails InputError {
   spec helping = checklist.helping_members(items, key)
 
@@ -65,7 +69,7 @@ pub fn plan_groups<Item, K: Key + Copy>(
 
   needs = checklist.needs()
   (helpers, catalog) = checklist.helpers(items, key, needs)
-  choice = choose_groups(catalog, needs)
+  choice = choose_groups(catalog, needs, Set.of(named.filter_map(k => helpers.position(k))))
   chosen = Set.of(choice.groups.map(group => copy helpers.key_at(group)))
 
   // The chosen groups are judged as one, which needs no key of its own.

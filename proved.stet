@@ -20,8 +20,9 @@ pub fn check_items(items: [Item], checklist: Checklist<Item>) -> Report<Int> fai
   check_groups(items, key_of, checklist)
 }
 
-pub fn plan_items(items: [Item], checklist: Checklist<Item>) -> Plan<Int> fails InputError {
-  plan_groups(items, key_of, checklist)
+pub fn plan_items(items: [Item], checklist: Checklist<Item>, named: [Int]) -> Plan<Int>
+    fails InputError {
+  plan_groups(items, key_of, checklist, named)
 }
 
 pub proof fn order_is_ignored(items: [Item], shuffled: [Item], checklist: Checklist<Item>) {

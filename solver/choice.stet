@@ -7,7 +7,7 @@ import ./contest { best_of_size }
 import ./pool { Pool }
 import ./tally { Tally }
 
-// The groups are in rising order. `is_sure` says that no fewer would be enough.
+// The groups are in rising order. `is_sure` says that no fewer unnamed ones would be enough.
 pub data Choice { groups: List<Int>, is_sure: Bool }
 
 // Every choice of up to this size is tried. For more groups, there'd be too many choices.
@@ -18,16 +18,26 @@ table largest_tried(group_count: Int) -> Int {
   else     => 1
 }
 
-// The needs have to add up to an Int, and so do the catalog's quantities.
-pub fn choose_groups(catalog: Catalog, needs: [Count]) -> Choice {
-  groups = List.filled_by(catalog.offers.size, group => group)
-  choose_fewest(Pool { catalog, needs, groups, given: Map() }, Tally.new(catalog, needs))
+// Adds as few other groups as it can to the named ones, and then keeps just the named ones that are
+// needed. The needs have to add up to an Int, and so do the catalog's quantities.
+pub fn choose_groups(catalog: Catalog, needs: [Count], named: Set<Int> = Set()) -> Choice {
+  empty = Tally.new(catalog, needs)
+  usual = named.keys().sorted()
+  others = List.filled_by(catalog.offers.size, group => group).filter(group => not named.has(group))
+  added = choose_fewest(
+    Pool { catalog, needs, groups: others, given: catalog.merged(usual) },
+    (copy empty).plus(usual),
+  )
+  if usual.is_empty() { return added }
+
+  // An added group is needed beside all the named ones, so it's still needed beside fewer.
+  (kept, _) = choose_quickly(empty.plus(added.groups), usual)
+  Choice { groups: (added.groups + kept).sorted(), is_sure: added.is_sure }
 }
 
 // Here and below, `start` has counted just what the pool is given.
 fn choose_fewest(pool: Pool, start: Tally) -> Choice {
-  (greedy, shortfall) = choose_greedily(start, pool.groups)
-  groups = without_needless(start, greedy, shortfall).sorted()
+  (groups, shortfall) = choose_quickly(start, pool.groups)
   largest = largest_tried(pool.groups.size)
   for size in 1..=min(largest, groups.size) {
     if best_of_size(pool, start, size, shortfall) is some(best) {
@@ -36,6 +46,12 @@ fn choose_fewest(pool: Pool, start: Tally) -> Choice {
   }
 
   Choice { is_sure: groups.size <= largest + 1, groups }
+}
+
+// Returns some of the candidates that are enough, of which none is needless, and their shortfall.
+fn choose_quickly(start: Tally, candidates: [Int]) -> (List<Int>, Count) {
+  (greedy, shortfall) = choose_greedily(start, candidates)
+  (without_needless(start, greedy, shortfall).sorted(), shortfall)
 }
 
 // The further places that a group filled when it was last tried.

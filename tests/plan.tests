@@ -22,13 +22,13 @@ fn needing(take requirements: List<Requirement<Row>>) -> Checklist<Row> {
   Checklist { requirements, quantity: stock_of }
 }
 
-fn plan(rows: [Row], checklist: Checklist<Row>) -> Plan<Text> {
-  plan_groups(rows, listed => listed.supplier, checklist)
+fn plan(rows: [Row], checklist: Checklist<Row>, named: [Text] = []) -> Plan<Text> {
+  plan_groups(rows, listed => listed.supplier, checklist, named)
 }
 
 // Returns a line for each group's order, and then one for the rest of the plan.
-fn describe(rows: [Row], checklist: Checklist<Row>) -> List<Text> {
-  found = plan(rows, checklist)
+fn describe(rows: [Row], checklist: Checklist<Row>, named: [Text] = []) -> List<Text> {
+  found = plan(rows, checklist, named)
   orders = found.groups.map(group => {
     lines = group.placements.map(placement => {
       note = if placement.is_substitute { " by {rows[placement.item].parts}" } else { "" }
@@ -165,4 +165,94 @@ test "bad input gets the error that checking gives, even from a supplier that ca
 test "with no items or no requirements, a plan has no groups" {
   expect describe([], kit()) == ["7 short, lacks 1 motor, lacks 4 bolt, lacks 2 board, sure"]
   expect describe(kit_rows(), needing([])) == ["0 short, sure"]
+}
+
+// Dale has the whole kit.
+fn rows_with_dale() -> List<Row> {
+  kit_rows() + [row("Dale", "motor"), row("Dale", "bolt", 4), row("Dale", "board", 2)]
+}
+
+test "named suppliers that are enough come before a stranger that has everything" {
+  expect describe(rows_with_dale(), kit())
+    == ["Dale: 1 motor, 4 bolt, 2 board", "0 short, 1 set, sure"]
+  named = each<List<Text>>(["Birch", "Acme"], ["Acme", "Birch"], ["Acme", "Birch", "Acme"])
+  expect describe(rows_with_dale(), kit(), named)
+    == ["Acme: 1 motor, 1 bolt", "Birch: 3 bolt, 2 board", "0 short, 1 set, sure"]
+}
+
+test "the earliest supplier that completes the named ones is added, and keeps its place" {
+  expect describe(rows_with_dale(), kit(), ["Birch"])
+    == ["Acme: 1 motor, 1 bolt", "Birch: 3 bolt, 2 board", "0 short, 1 set, sure"]
+}
+
+test "naming no key, or one that no row has, changes nothing" {
+  usual = plan_groups(rows_with_dale(), listed => listed.supplier, kit())
+  expect usual.groups.map(group => group.key) == ["Dale"]
+  expect plan(rows_with_dale(), kit(), []) == usual
+  expect plan_groups(rows_with_dale(), listed => listed.supplier, kit(), named: ["Zed"]) == usual
+}
+
+fn bolts_and_board() -> Checklist<Row> {
+  needing([Requirement { ..need("bolt", 4), substitutes: [is_part(_, "screw")] }, need("board")])
+}
+
+test "fewer added suppliers come before fewer substitutes, and those before earlier suppliers" {
+  rows = [row("Acme", "screw", 4), row("Birch", "board"), row("Cole", "bolt", 4)]
+  expect describe(rows, bolts_and_board(), ["Acme"])
+    == ["Acme: 4 bolt by screw", "Birch: 1 board", "0 short, 1 set, sure"]
+  expect describe(rows, bolts_and_board(), ["Birch"])
+    == ["Birch: 1 board", "Cole: 4 bolt", "0 short, 1 set, sure"]
+}
+
+test "a named crew's person moves over to make room for an added one" {
+  people = [row("Red", "weld drive"), row("Green", "weld"), row("Blue", "weld")]
+  crew = needing([need("weld"), need("drive")])
+  expect describe(people, crew, ["Red"])
+    == ["Red: 1 drive", "Green: 1 weld", "0 short, 1 set, sure"]
+  expect describe(people, crew, ["Blue"])
+    == ["Red: 1 drive", "Blue: 1 weld", "0 short, 1 set, sure"]
+}
+
+test "a plan that stays short adds only what the named suppliers lack" {
+  rows = [
+    row("Acme", "bolt", 4),
+    row("Birch", "bolt", 6),
+    row("Cole", "bolt", 17),
+    row("Dale", "bolt", 10),
+  ]
+  expect describe(rows, needing([need("bolt", 20), need("motor")]), ["Birch", "Dale"])
+    == ["Acme: 4 bolt", "Birch: 6 bolt", "Dale: 10 bolt", "1 short, lacks 1 motor, sure"]
+}
+
+test "the limit on the best plan doesn't count the named suppliers" {
+  rows = one_of_each("Big", "a b d e")
+    + [row("Cee", "c"), row("Eff", "f")]
+    + List.filled_by(95, at => row("Small {at}", "a"))
+    + one_of_each("Left", "a b c")
+    + one_of_each("Right", "d e f")
+    + [row("Home", "g")]
+  expect describe(rows, needing(a_to_f().requirements + [need("g")]), ["Home"])
+    == ["Left: 1 a, 1 b, 1 c", "Right: 1 d, 1 e, 1 f", "Home: 1 g", "0 short, 1 set, sure"]
+}
+
+test "a named supplier that's needless is left out, and counts toward no set" {
+  expect describe(rows_with_dale(), kit(), ["Cole"])
+    == ["Dale: 1 motor, 4 bolt, 2 board", "0 short, 1 set, sure"]
+  rows = [row("Acme", "bolt", 9), row("Birch", "nut", 3), row("Cole", "nut", 50)]
+  expect describe(rows, needing([need("bolt", 2), need("nut")]), ["Cole", "Birch"])
+    == ["Acme: 2 bolt", "Birch: 1 nut", "0 short, 3 sets, sure"]
+}
+
+test "a named supplier that has something forbidden in stock is no help" {
+  checklist = Checklist { ..kit(), forbidden: [is_part(_, "lead")] }
+  expect describe(rows_with_dale() + [row("Birch", "lead")], checklist, ["Acme", "Birch"])
+    == ["Dale: 1 motor, 4 bolt, 2 board", "0 short, 1 set, sure"]
+}
+
+test "bad input is refused, even if the named suppliers are enough" {
+  expect plan(rows_with_dale() + [row("Elm", "glue", -1)], kit(), [
+    "Dale",
+  ]) fails :negative_quantity(8)
+  huge = row("Elm", "bolt", Int.max_value())
+  expect plan(rows_with_dale() + [huge], kit(), ["Dale"]) fails :too_many_units
 }
