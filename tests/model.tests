@@ -6,7 +6,8 @@ import random
 // An item passes the test for each of its tags.
 data Item { group: Int, tags: List<Int>, quantity: Int }
 
-data Case { items: List<Item>, checklist: Checklist<Item> }
+// Only a plan looks at `named`.
+data Case { items: List<Item>, checklist: Checklist<Item>, named: List<Int> = [] }
 
 const tag_count = 5
 
@@ -326,7 +327,19 @@ fn random_plan_case(edit rng: random.Rng, group_count: Int) -> Case {
   case
 }
 
-fn Case.plan(self) -> fullset.Plan<Int> { plan_groups(@items, item => item.group, @checklist) }
+// Names a few of the groups, in any order, with repeats and with keys that no item has. Larger
+// counts leave something to add.
+fn random_named_case(edit rng: random.Rng, group_count: Int) -> Case {
+  var case = random_plan_case(edit rng, group_count)
+  case.named =
+    List.filled_by(1 + rng.below(min(group_count + 1, 9)), _ => rng.below(group_count + 1))
+  for edit line in case.checklist.requirements { line.count *= 1 + rng.below(2) }
+  case
+}
+
+fn Case.plan(self) -> fullset.Plan<Int> {
+  plan_groups(@items, item => item.group, @checklist, @named)
+}
 
 fn Case.helpers(self) -> List<Int> {
   Set.of(@items.map(item => item.group)).keys().filter(group => {
@@ -337,6 +350,9 @@ fn Case.helpers(self) -> List<Int> {
     })
   })
 }
+
+fn Case.unnamed(self, groups: [Int]) -> List<Int> { groups.filter(group => not @named.has(group)) }
+fn Case.named_helpers(self) -> List<Int> { @helpers().filter(group => @named.has(group)) }
 
 // Returns the shortfall and the substitutes of these groups, taken as one.
 fn Case.together(self, groups: [Int]) -> (Int, Int) {
@@ -360,23 +376,25 @@ fn choices(groups: [Int], size: Int) -> List<List<Int>> {
   choices(groups[1..], size - 1).map(rest => groups[..1] + rest) + choices(groups[1..], size)
 }
 
-// Returns the best choice of up to `largest` groups that leaves this shortfall.
+// Returns the best choice of up to `largest` groups to add that leaves this shortfall.
 fn Case.best_choice(self, shortfall: Int, largest: Int) -> List<Int>? {
+  usual = @named_helpers()
   for size in 0..=largest {
-    enough = choices(@helpers(), size).filter(groups => @together(groups).0 == shortfall)
-    if enough.min_by(groups => @together(groups).1) is some(best) { return best }
+    enough =
+      choices(@unnamed(@helpers()), size).filter(groups => @together(usual + groups).0 == shortfall)
+    if enough.min_by(groups => @together(usual + groups).1) is some(best) { return best }
   }
 
   none
 }
 
 fn Case.greedy_size(self, shortfall: Int) -> Int {
-  var groups = List<Int>()
+  var groups = @named_helpers()
   while @together(groups).0 > shortfall {
     groups.push(@helpers().min_by(group => @together(groups + [group]).0) else panic("one helps"))
   }
 
-  groups.size
+  @unnamed(groups).size
 }
 
 fn Case.expect_plan(self) {
@@ -386,14 +404,15 @@ fn Case.expect_plan(self) {
   expect keys == helpers.filter(group => keys.has(group))
   expect plan.shortfall == @together(helpers).0
   expect keys.all(left_out => @together(keys.filter(key => key != left_out)).0 > plan.shortfall)
-  expect keys.size <= @greedy_size(plan.shortfall)
+  (usual, added, others) = (@named_helpers(), @unnamed(keys), @unnamed(helpers))
+  expect added.size <= @greedy_size(plan.shortfall)
 
-  n = helpers.size
+  n = others.size
   promised = if n <= 12 { n } else if n <= 40 { 3 } else if n <= 100 { 2 } else { 1 }
   if @best_choice(plan.shortfall, promised) is some(best) {
-    expect keys == best and plan.is_sure
+    expect added == best and plan.is_sure
   } else if plan.is_sure {
-    expect choices(helpers, keys.size - 1).all(fewer => @together(fewer).0 > plan.shortfall)
+    expect choices(others, added.size - 1).all(fewer => @together(usual + fewer).0 > plan.shortfall)
   }
 
   expect plan.groups.all(group => {
@@ -441,10 +460,45 @@ test "plans among very many groups are the best or are good enough" (seed: u64) 
   random_plan_case(edit rng, [60, 160][rng.below(2)]).expect_plan()
 }
 
+test "plans that start from named groups agree with trying every choice" (seed: u64) {
+  var rng = random.new(seed)
+  for _ in 0..5 { random_named_case(edit rng, rng.below(10)).expect_plan() }
+}
+
+test "plans that add to named groups from many others are the best or are good enough" (seed: u64) {
+  var rng = random.new(seed)
+  random_named_case(edit rng, [16, 24, 60, 160][rng.below(4)]).expect_plan()
+}
+
+test "naming the groups of a plan, and any others, adds none and loses no place" (seed: u64) {
+  var rng = random.new(seed)
+  for _ in 0..10 {
+    var case = random_named_case(edit rng, rng.below(200))
+    unaided = plan_groups(case.items, item => item.group, case.checklist)
+    expect case.plan().lacks == unaided.lacks
+    case.named.extend(unaided.groups.map(group => group.key))
+    plan = case.plan()
+    expect plan.groups.all(group => case.named.has(group.key))
+    expect plan.lacks == unaided.lacks and plan.is_sure
+  }
+}
+
+test "the order of the names doesn't matter, and nor do repeats or unknown keys" (seed: u64) {
+  var rng = random.new(seed)
+  for _ in 0..10 {
+    var case = random_named_case(edit rng, rng.below(30))
+    before = case.plan()
+    case.named = case.named + case.named + [-1]
+    rng.shuffle(edit case.named)
+    expect case.plan() == before
+  }
+}
+
 test "the order of the items changes nothing that a plan lacks" (seed: u64) {
   var rng = random.new(seed)
   for _ in 0..20 {
     var case = random_plan_case(edit rng, rng.below(16))
+    case.named = List.filled_by(rng.below(2) * rng.below(8), _ => rng.below(16))
 
     // Larger counts leave some requirements short, even among many groups.
     for edit line in case.checklist.requirements { line.count *= [1, 1, 5][rng.below(3)] }
@@ -457,6 +511,7 @@ test "the order of the items changes nothing that a plan lacks" (seed: u64) {
 test "a plan fails where checking does, and else only if the total is too large" (seed: u64) {
   var rng = random.new(seed)
   var case = random_plan_case(edit rng, 4)
+  case.named = List.filled_by(rng.below(3), _ => rng.below(4))
   for edit item in case.items {
     if rng.below(3) == 0 {
       item.quantity = [-1, Int.max_value() / 2, Int.max_value() - 3][rng.below(3)]
