@@ -7,7 +7,8 @@
   bolts, for which screws will do, and 1 board. I name Home, which has 4 bolts. Acme has 4 screws
   and a board, and Birch has a board. Beside Home, neither needs a substitute, so the earlier, Acme,
   is added. That makes Home needless, and the plan is Acme with its screws, though Home and Birch
-  would have had none.
+  would have had none. Ranking by the substitutes that remain would mean trying every set of named
+  groups beside every choice, and the limit on the best plan allows any number of named ones.
 
 ## Rules that must always hold
 1. Nothing of mine is promised twice: no item fills two places unless I allow reuse, and it only
@@ -56,5 +57,7 @@
 - No quantity means "unlimited". Too large a total is refused, even if no requirement accepts the
   row that makes it so.
 - The memory that reuse takes, which README.md gives, is acceptable.
+- Of the named groups, a plan aims for the fewest substitutes, and not for the fewest groups.
+- A named group isn't drawn on before an added one in the same plan, since they're placed as one.
 - The slow kind of plan that README.md describes is acceptable, and so is "not sure" past its limit.
 - Too large a total for a plan has the same error, in the same words, as for one group.

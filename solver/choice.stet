@@ -3,7 +3,7 @@
 
 import ./assignment { Count }
 import ./catalog { Catalog }
-import ./contest { best_of_size }
+import ./contest { Contest }
 import ./pool { Pool }
 import ./tally { Tally }
 
@@ -31,7 +31,10 @@ pub fn choose_groups(catalog: Catalog, needs: [Count], named: Set<Int> = Set()) 
   if usual.is_empty() { return added }
 
   // An added group is needed beside all the named ones, so it's still needed beside fewer.
-  (kept, _) = choose_quickly(empty.plus(added.groups), usual)
+  kept = choose_needed(
+    Pool { catalog, needs, groups: usual, given: catalog.merged(added.groups) },
+    empty.plus(added.groups),
+  )
   Choice { groups: (added.groups + kept).sorted(), is_sure: added.is_sure }
 }
 
@@ -39,13 +42,34 @@ pub fn choose_groups(catalog: Catalog, needs: [Count], named: Set<Int> = Set()) 
 fn choose_fewest(pool: Pool, start: Tally) -> Choice {
   (groups, shortfall) = choose_quickly(start, pool.groups)
   largest = largest_tried(pool.groups.size)
+  var contest = Contest.new(pool, start, shortfall)
   for size in 1..=min(largest, groups.size) {
-    if best_of_size(pool, start, size, shortfall) is some(best) {
-      return Choice { groups: best, is_sure: true }
-    }
+    contest.try_size(size)
+    if contest.leader is some(best) { return Choice { groups: best.groups, is_sure: true } }
   }
 
   Choice { is_sure: groups.size <= largest + 1, groups }
+}
+
+// Chooses among groups that cost no delivery. So long as none is needless, it's their substitutes
+// that matter, and not their number.
+fn choose_needed(pool: Pool, start: Tally) -> List<Int> {
+  (groups, shortfall) = choose_quickly(start, pool.groups)
+
+  // If none of them is needed, or all are, there's no other choice.
+  if groups.is_empty() or groups.size == pool.groups.size { return groups }
+  var contest = Contest.new(pool, start, shortfall)
+  contest.enter(groups)
+  if contest.has_reached(0) { return groups }
+
+  (drawn_on, least) = pool.drawn_on()
+  if contest.has_reached(least) { return groups }
+  contest.enter(choose_quickly(start, drawn_on).0)
+  for size in 1..=min(largest_tried(pool.groups.size), pool.groups.size) {
+    if not contest.has_reached(least) { contest.try_size(size) }
+  }
+
+  contest.leader?.groups else panic("a choice was entered")
 }
 
 // Returns some of the candidates that are enough, of which none is needless, and their shortfall.

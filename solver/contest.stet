@@ -6,45 +6,60 @@ import ./pool { Pool }
 import ./search
 import ./tally { Tally }
 
-type Entry { groups: List<Int>, substitutes: Count }
+pub data Entry { groups: List<Int>, substitutes: Count }
 
-type Contest {
+pub type Contest {
   pool: read Pool,
-  size: Int,
+  // This has counted just what the pool is given.
+  start: read Tally,
   shortfall: Count,
-  floor: Floor?,
-  // The choices come in order, so a later one has to need fewer substitutes to replace this.
-  leader: Entry? = none,
+  floor: Floor? = none,
+  // A later choice has to need fewer substitutes to replace this.
+  pub readonly leader: Entry? = none,
 }
 
-// Of the choices of `size` groups that leave just this shortfall, returns the one that needs the
-// fewest substitutes, or the earliest of those. No choice may leave less. `start` has counted just
-// what's given.
-pub fn best_of_size(pool: Pool, start: Tally, size: Int, shortfall: Count) -> List<Int>? {
+// A choice is enough if it leaves just this shortfall. No choice may leave less.
+pub fn Contest.new(pool: Pool, start: Tally, shortfall: Count) -> Contest {
+  Contest { pool, start, shortfall }
+}
+
+// Enters each choice of `size` groups that's enough and has no needless one, the earliest first.
+// All the smaller sizes have to have been tried.
+pub fn Contest.try_size(edit self, size: Int) {
   // A floor values every group at each search. That only pays if a group is in many choices, or if
   // what's given makes each search a long one.
-  has_floor = size > 1 or pool.given.size > pool.groups.size
-  floor = if has_floor { Floor.new(pool, shortfall) } else { none }
-  var contest = Contest { pool, size, shortfall, floor }
-  contest.try_all([], pool.groups, start)
-  contest.leader?.groups
+  if @floor is none and (size > 1 or @pool.given.size > @pool.groups.size) {
+    @floor = Floor.new(@pool, @shortfall)
+  }
+
+  // With no leader, no smaller choice is enough, so no group can be needless.
+  round = Round { size, may_have_needless: @leader is not none }
+  @try_all(round, [], @pool.groups, @start)
 }
 
-// Tries each way to add later groups to those that are chosen, which the tally has counted.
-fn Contest.try_all(edit self, chosen: [Int], later: [Int], tally: Tally) {
-  decreases @size - chosen.size
+type Round { size: Int, may_have_needless: Bool }
 
-  missing = @size - chosen.size
+// Tries each way to add later groups to those that are chosen, which the tally has counted.
+fn Contest.try_all(edit self, round: Round, chosen: [Int], later: [Int], tally: Tally) {
+  decreases round.size - chosen.size
+
+  missing = round.size - chosen.size
   for at in 0..=later.size - missing {
     group = later[at]
     groups = chosen + [group]
     if missing > 1 {
       // allow(deep-input): no choice that's tried has more than 12 groups.
-      @try_all(groups, later[at + 1..], (copy tally).plus([group]))
+      @try_all(round, groups, later[at + 1..], (copy tally).plus([group]))
     } else if @may_win(groups) and (copy tally).plus([group]).shortfall == @shortfall {
-      @enter(groups)
+      if not (round.may_have_needless and @has_needless(groups)) { @enter(groups) }
     }
   }
+}
+
+fn Contest.has_needless(self, groups: [Int]) -> Bool {
+  groups.any(left_out => {
+    (copy @start).plus(groups.filter(group => group != left_out)).shortfall == @shortfall
+  })
 }
 
 fn Contest.may_win(self, groups: [Int]) -> Bool {
@@ -52,9 +67,15 @@ fn Contest.may_win(self, groups: [Int]) -> Bool {
   if @floor is some(floor) { not floor.reaches(groups, to_beat) } else { to_beat > 0 }
 }
 
-fn Contest.enter(edit self, take groups: List<Int>) {
+// Enters a choice that's enough.
+pub fn Contest.enter(edit self, take groups: List<Int>) {
   (substitutes, bids) = search.fewest_substitutes(@pool.lots(groups), @pool.needs)
   if edit @floor is some(floor) { floor.learn(bids) }
   if @leader is some(leader) and leader.substitutes <= substitutes { return }
   @leader = Entry { groups, substitutes }
+}
+
+// Returns whether the leader needs no more than this many substitutes.
+pub fn Contest.has_reached(self, substitutes: Count) -> Bool {
+  @leader is some(leader) and leader.substitutes <= substitutes
 }

@@ -388,6 +388,20 @@ fn Case.best_choice(self, shortfall: Int, largest: Int) -> List<Int>? {
   none
 }
 
+// Returns the fewest substitutes of any plan that adds these groups, and has no needless named one.
+fn Case.fewest_substitutes_beside(self, added: [Int], shortfall: Int) -> Int? {
+  usual = @named_helpers()
+  enough = List
+    .filled_by(usual.size + 1, size => size)
+    .flat_map(size => choices(usual, size))
+    .filter(kept => @together(kept + added).0 == shortfall)
+
+  enough
+    .filter(kept => kept.all(left_out => not enough.has(kept.filter(key => key != left_out))))
+    .map(kept => @together(kept + added).1)
+    .min()
+}
+
 fn Case.greedy_size(self, shortfall: Int) -> Int {
   var groups = @named_helpers()
   while @together(groups).0 > shortfall {
@@ -413,6 +427,10 @@ fn Case.expect_plan(self) {
     expect added == best and plan.is_sure
   } else if plan.is_sure {
     expect choices(others, added.size - 1).all(fewer => @together(usual + fewer).0 > plan.shortfall)
+  }
+
+  if usual.size <= 12 {
+    expect @together(keys).1 == @fewest_substitutes_beside(added, plan.shortfall)
   }
 
   expect plan.groups.all(group => {
@@ -463,6 +481,15 @@ test "plans among very many groups are the best or are good enough" (seed: u64) 
 test "plans that start from named groups agree with trying every choice" (seed: u64) {
   var rng = random.new(seed)
   for _ in 0..5 { random_named_case(edit rng, rng.below(10)).expect_plan() }
+}
+
+test "plans that have most of their groups named agree with it too" (seed: u64) {
+  var rng = random.new(seed)
+  for _ in 0..5 {
+    var case = random_plan_case(edit rng, 8)
+    case.named = List.filled_by(8 - rng.below(3), group => group)
+    case.expect_plan()
+  }
 }
 
 test "plans that add to named groups from many others are the best or are good enough" (seed: u64) {

@@ -243,6 +243,40 @@ test "a named supplier that's needless is left out, and counts toward no set" {
     == ["Acme: 2 bolt", "Birch: 1 nut", "0 short, 3 sets, sure"]
 }
 
+test "of the named suppliers, those that need the fewest substitutes are kept" {
+  rows = [
+    row("Acme", "screw", 4),
+    row("Acme", "board"),
+    row("Birch", "board"),
+    row("Cole", "bolt", 4),
+  ]
+  expect describe(rows, bolts_and_board(), ["Acme", "Birch", "Cole"])
+    == ["Birch: 1 board", "Cole: 4 bolt", "0 short, 1 set, sure"]
+}
+
+test "among very many named suppliers, later bolts are still preferred to earlier screws" {
+  rows = List.filled_by(200, at => row("Shop {at}", if at < 196 { "screw" } else { "bolt" }))
+  expect describe(
+    rows + [row("Birch", "board")],
+    bolts_and_board(),
+    rows.map(shop => shop.supplier),
+  )
+    == List.filled_by(4, at => "Shop {196 + at}: 1 bolt")
+      + ["Birch: 1 board", "0 short, 1 set, sure"]
+}
+
+// NOTES.md has an open question about this.
+test "a named supplier isn't kept just to avoid substitutes" {
+  rows = [
+    row("Home", "bolt", 4),
+    row("Acme", "screw", 4),
+    row("Acme", "board"),
+    row("Birch", "board"),
+  ]
+  expect describe(rows, bolts_and_board(), ["Home"])
+    == ["Acme: 4 bolt by screw, 1 board", "0 short, 1 set, sure"]
+}
+
 test "a named supplier that has something forbidden in stock is no help" {
   checklist = Checklist { ..kit(), forbidden: [is_part(_, "lead")] }
   expect describe(rows_with_dale() + [row("Birch", "lead")], checklist, ["Acme", "Birch"])
