@@ -60,13 +60,13 @@ fn choose_needed(pool: Pool, start: Tally) -> List<Int> {
   if groups.is_empty() or groups.size == pool.groups.size { return groups }
   var contest = Contest.new(pool, start, shortfall)
   contest.enter(groups)
-  if contest.has_reached(0) { return groups }
+  if contest.is_won() { return groups }
 
-  (drawn_on, least) = pool.drawn_on()
-  if contest.has_reached(least) { return groups }
-  contest.enter(choose_quickly(start, drawn_on).0)
+  // The best choice may be too large to be tried, so this one starts from the parts that suit.
+  suited_first = Set.of(pool.best_suited() + groups).keys()
+  contest.enter(without_needless(start, suited_first, shortfall))
   for size in 1..=min(largest_tried(pool.groups.size), pool.groups.size) {
-    if not contest.has_reached(least) { contest.try_size(size) }
+    if not contest.is_won() { contest.try_size(size) }
   }
 
   contest.leader?.groups else panic("a choice was entered")
@@ -108,7 +108,7 @@ fn choose_greedily(take tally: Tally, candidates: [Int]) -> (List<Int>, Count) {
 
 // Returns some of the groups that bring `others` down to this shortfall, as all of them do, and of
 // which none could be left out. It works by halves, so that a group isn't added anew for each of
-// the others that's left out (Junker's QuickXplain).
+// the others that's left out (Junker's QuickXplain). The earlier groups are preferred.
 fn without_needless(others: Tally, groups: [Int], shortfall: Count) -> List<Int> {
   decreases groups.size
 

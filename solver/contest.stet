@@ -75,7 +75,5 @@ pub fn Contest.enter(edit self, take groups: List<Int>) {
   @leader = Entry { groups, substitutes }
 }
 
-// Returns whether the leader needs no more than this many substitutes.
-pub fn Contest.has_reached(self, substitutes: Count) -> Bool {
-  @leader is some(leader) and leader.substitutes <= substitutes
-}
+// Nothing can beat a leader that needs no substitute.
+pub fn Contest.is_won(self) -> Bool { @leader?.substitutes == 0 }

@@ -10,18 +10,18 @@ pub data Pool { catalog: read Catalog, needs: [Count], groups: [Int], given: Off
 // Returns what a choice has to fill places with, with one lot for each kind.
 pub fn Pool.lots(self, chosen: [Int]) -> List<Lot> { @catalog.lots(chosen, @given) }
 
-// Fills the most places from the whole pool, with the fewest substitutes. Returns the groups that
-// it took something from, and the number of substitutes.
-pub fn Pool.drawn_on(self) -> (List<Int>, Count) {
-  var lots = @lots([]), owners = List<Int?>.filled(lots.size, none)
+// Fills the most places that the whole pool can with no substitute, and returns the groups that it
+// took something from.
+pub fn Pool.best_suited(self) -> List<Int> {
+  var lots = @suiting_lots(@given), owners = List<Int?>.filled(lots.size, none)
   for group in @groups {
-    lots.append(@catalog.lots([group]))
+    lots.append(@suiting_lots(@catalog.offers[group]))
     owners.grow_to(lots.size, group)
   }
 
-  shares = search.propose_fair(lots, @needs).0.shares
-  (
-    Set.of(shares.filter_map(share => owners[share.lot])).keys(),
-    shares.sum(share => if lots[share.lot].suits.has(share.requirement) { 0 } else { share.units }),
-  )
+  Set.of(search.propose(lots, @needs).shares.filter_map(share => owners[share.lot])).keys()
+}
+
+fn Pool.suiting_lots(self, offer: Offer) -> List<Lot> {
+  offer.map((kind, quantity) => Lot { quantity, suits: @catalog.kind(kind).suits })
 }
