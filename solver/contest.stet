@@ -14,6 +14,8 @@ pub type Contest {
   start: read Tally,
   shortfall: Count,
   floor: Floor? = none,
+  // How many given lots have been searched since the floor last learned.
+  repeated_work: Int = 0,
   // A later choice has to need fewer substitutes to replace this.
   pub readonly leader: Entry? = none,
 }
@@ -26,12 +28,6 @@ pub fn Contest.new(pool: Pool, start: Tally, shortfall: Count) -> Contest {
 // Enters each choice of `size` groups that's enough and has no needless one, the earliest first.
 // All the smaller sizes have to have been tried.
 pub fn Contest.try_size(edit self, size: Int) {
-  // A floor values every group at each search. That only pays if a group is in many choices, or if
-  // what's given makes each search a long one.
-  if @floor is none and (size > 1 or @pool.given.size > @pool.groups.size) {
-    @floor = Floor.new(@pool, @shortfall)
-  }
-
   // With no leader, no smaller choice is enough, so no group can be needless.
   round = Round { size, may_have_needless: @leader is not none }
   @try_all(round, [], @pool.groups, @start)
@@ -70,9 +66,19 @@ fn Contest.may_win(self, groups: [Int]) -> Bool {
 // Enters a choice that's enough.
 pub fn Contest.enter(edit self, take groups: List<Int>) {
   (substitutes, bids) = search.fewest_substitutes(@pool.lots(groups), @pool.needs)
-  if edit @floor is some(floor) { floor.learn(bids) }
+  if substitutes > 0 { @learn(bids, groups.size) }
   if @leader is some(leader) and leader.substitutes <= substitutes { return }
   @leader = Entry { groups, substitutes }
+}
+
+// A floor values every group each time that it learns. That only pays if a group is in many
+// choices, or once as much work has gone into searching what's given over and over.
+fn Contest.learn(edit self, bids: [Count], size: Int) {
+  @repeated_work += @pool.given.size
+  if size == 1 and @repeated_work < @pool.groups.size { return }
+  @repeated_work = 0
+  if @floor is none { @floor = Floor.new(@pool, @shortfall) }
+  if edit @floor is some(floor) { floor.learn(bids) }
 }
 
 // Nothing can beat a leader that needs no substitute.

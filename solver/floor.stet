@@ -8,12 +8,14 @@ import ./pool { Pool }
 // A choice needs at least as many substitutes as the target, less what its groups are worth.
 type Valuation { target: i128, worths: Map<Int, i128> }
 
+// How many units suit each requirement. Most of a small group's would be 0, and are left out.
+type Supply = Map<Int, Count>
+
 pub type Floor {
   pool: read Pool,
   shortfall: Count,
-  // How many of the given units suit each requirement, and the same for each group.
-  suited_given: List<Count>,
-  suited: Map<Int, List<Count>>,
+  suited_given: Supply,
+  suited: Map<Int, Supply>,
   valuations: List<Valuation> = [],
 }
 
@@ -22,10 +24,12 @@ pub fn Floor.new(pool: Pool, shortfall: Count) -> Floor {
   Floor { pool, shortfall, suited_given: suited_units(pool, pool.given), suited }
 }
 
-fn suited_units(pool: Pool, offer: Offer) -> List<Count> {
-  var supply = List<Count>.filled(pool.needs.size, 0)
+fn suited_units(pool: Pool, offer: Offer) -> Supply {
+  var supply = Map<Int, Count>()
   for kind, units in offer {
-    for requirement in pool.catalog.kind(kind).suits { supply[requirement] += units }
+    for requirement in pool.catalog.kind(kind).suits {
+      supply.get_or_insert(requirement, 0) += units
+    }
   }
 
   supply
@@ -41,14 +45,13 @@ pub fn Floor.reaches(self, groups: [Int], substitutes: Count) -> Bool {
 
 // Returns how many places would have no unit that suits them, even if requirements didn't compete.
 fn Floor.unsuited_places(self, groups: [Int]) -> Count {
-  var supply = copy @suited_given, places = 0
+  var left: List<Int> = @pool.needs.map(need => need)
+  for requirement, units in @suited_given { left[requirement] -= units }
   for group in groups {
-    for requirement, units in @suited[group] { supply[requirement] += units }
+    for requirement, units in @suited[group] { left[requirement] -= units }
   }
 
-  for requirement, need in @pool.needs { places += max(need - supply[requirement], 0) }
-
-  places
+  left.sum(places => max(places, 0))
 }
 
 // Learns from the bids that ended the search of one choice, which do show how requirements compete.

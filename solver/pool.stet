@@ -8,7 +8,7 @@ import ./search
 pub data Pool { catalog: read Catalog, needs: [Count], groups: [Int], given: Offer }
 
 // Returns what a choice has to fill places with, with one lot for each kind.
-pub fn Pool.lots(self, chosen: [Int]) -> List<Lot> { @catalog.lots(chosen, @given) }
+pub fn Pool.lots(self, chosen: [Int]) -> List<Lot> { @catalog.lots(chosen, copy @given) }
 
 // Fills the most places that the whole pool can with no substitute, and returns the groups that it
 // took something from.

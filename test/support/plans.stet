@@ -54,12 +54,18 @@ pub fn draw_rows(supplier_count: Int, even: Int) -> List<Row> {
   })
 }
 
-pub fn run(title: Str, rows: [Row], checklist: Checklist<Row>, is_right: fn(Plan<Int>) -> Bool) {
+pub fn run(
+  title: Str,
+  rows: [Row],
+  checklist: Checklist<Row>,
+  is_right: fn(Plan<Int>) -> Bool,
+  named: [Int] = [],
+) {
   start = Clock.monotonic()
   limits = tasks.Limits { cpu: :total(60s) }
   plan = tasks.isolated(
     limits: limits,
-    () => plan_groups(rows, row => row.supplier, checklist),
+    () => plan_groups(rows, row => row.supplier, checklist, named),
   ) catch tasks.StopReport(why) {
     fail Stopped { title, why: "{why}" }
   }
