@@ -2,16 +2,22 @@
 
 pub module
 
-part fullset_plan, fullset_rules, proofs/table, proofs/verdicts, proofs/order, proofs/plans
+part fullset_plan
+part fullset_rules
+part proofs/table
+part proofs/verdicts
+part proofs/order
+part proofs/plans
+part proofs/plan_order
 
 import ./solver/assignment {
-  Count, Lot, Share, is_best, is_fair, is_in_stock, is_most_sets, is_valid, makes_sets,
+  Count, Lot, Share, fits_marked, is_best, is_fair, is_in_stock, is_most_sets, is_valid, makes_sets,
   marked_limit, marked_within_supply, total_units, units_for, units_from, unmarked_needs,
 }
 import ./solver/best { Assignment, best_assignment, most_sets }
 import ./solver/catalog { Catalog }
 import ./solver/choice { choose_groups }
-import ./solver/settled { settles_on, settles_one_way }
+import ./solver/settled { settles_beside, settles_on, settles_one_way, settles_with }
 
 // Asks for `count` items that pass `test`. Each of those is one place to fill.
 //
@@ -263,6 +269,10 @@ fn Checklist.judge<Item, K: Copy>(
     @is_bottleneck(items, members, total_filled(result.0.placements()), result.1)
   }
 
+  claim if succeeds {
+    @settles_with(items, members, result.0.placements(), result.1)
+  }
+
   group = @group(items, members)
   best = best_assignment(group.lots, needs)
   placements = best.shares.map(share => group.placement(share))
@@ -272,6 +282,7 @@ fn Checklist.judge<Item, K: Copy>(
   prove range_list(0, needs.size).map(r => filled(placements, r))
     == range_list(0, needs.size).map(r => units_for(best.shares, r))
   prove @is_settled(items, members, placements)
+  prove @settles_with(items, members, placements, best.is_scarce)
   proof scarce_is_bottleneck(
     self,
     items,

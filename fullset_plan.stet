@@ -51,6 +51,9 @@ pub fn plan_groups<Item, K: Key + Copy>(
     }
   }
 
+  // It lacks just what all the groups that can help would, as one.
+  claim if succeeds { checklist.are_settled_lacks(items, helping, result.lacks) }
+
   // It refuses what checking does, and too large a total, with the true reason, and nothing else.
   claim succeeds
     == (checklist.has_good_counts()
@@ -83,6 +86,7 @@ pub fn plan_groups<Item, K: Key + Copy>(
     panic("the search left out a group that could fill another place")
   }
 
+  proof left_out_are_useless(checklist, items, key, helpers, chosen, is_scarce)
   plan = match verdict {
     :qualified(all) => Plan {
       groups: contributions(items, key, chosen, all.placements),
@@ -102,8 +106,38 @@ pub fn plan_groups<Item, K: Key + Copy>(
 
   proof verdict_as_plan(checklist, items, members, verdict, plan)
   proof others_add_nothing(checklist, items, members, helping, verdict.placements(), is_scarce)
+  proof others_change_no_lack(
+    checklist,
+    items,
+    members,
+    helping,
+    verdict.placements(),
+    is_scarce,
+    plan,
+  )
   prove divides(items, key, verdict.placements(), plan.groups)
   plan
+}
+
+// A plan lacks just the same if the items come in another order, or if other groups are named.
+pub proof fn plans_lack_the_same<Item, K: Key + Copy>(
+  items: [Item],
+  shuffled: [Item],
+  key: fn(Item) -> K,
+  checklist: Checklist<Item>,
+  named: [K],
+  other_named: [K],
+) {
+  require is_permutation(items, shuffled)
+  claim if plan_groups(items, key, checklist, named) returns plan
+      and plan_groups(shuffled, key, checklist, other_named) returns again {
+    again.lacks == plan.lacks
+  }
+
+  if plan_groups(items, key, checklist, named) returns plan
+      and plan_groups(shuffled, key, checklist, other_named) returns again {
+    same_settled_lacks(checklist, items, shuffled, key, plan.lacks, again.lacks)
+  }
 }
 
 // Returns the keys of the groups that can help, and what each of them offers.

@@ -4,6 +4,7 @@
 
 import ./fullset {
   Checklist, InputError, Plan, Report, check_groups, order_changes_no_lack, plan_groups,
+  plans_lack_the_same,
 }
 
 pub data Item { key: Int, quantity: Int, passes: List<Int> }
@@ -35,4 +36,20 @@ pub proof fn order_is_ignored(items: [Item], shuffled: [Item], checklist: Checkl
   }
 
   order_changes_no_lack(items, shuffled, key_of, checklist)
+}
+
+pub proof fn order_and_names_change_no_lack(
+  items: [Item],
+  shuffled: [Item],
+  checklist: Checklist<Item>,
+  named: [Int],
+  other_named: [Int],
+) {
+  require is_permutation(items, shuffled)
+  claim if plan_groups(items, key_of, checklist, named) returns plan
+      and plan_groups(shuffled, key_of, checklist, other_named) returns again {
+    again.lacks == plan.lacks
+  }
+
+  plans_lack_the_same(items, shuffled, key_of, checklist, named, other_named)
 }

@@ -187,6 +187,29 @@ spec fn Checklist.is_useless(self, item: Item, marks: [Bool]) -> Bool {
   }
 }
 
+// Each item of a group that can help is in a chosen group, or in one that was left out.
+proof fn left_out_are_useless<Item, K: Key + Copy>(
+  checklist: Checklist<Item>,
+  items: [Item],
+  key: fn(Item) -> K,
+  helpers: Set<K>,
+  chosen: Set<K>,
+  marks: [Bool],
+) {
+  spec members = members_of_any(items, key, chosen.keys())
+  spec helping = checklist.helping_members(items, key)
+
+  require checklist.are_helpers(items, key, helpers)
+  require every item in items {
+    not helpers.has(key(item)) or chosen.has(key(item)) or checklist.is_useless(item, marks)
+  }
+
+  claim are_members(items, helping)
+  claim every at in helping {
+    members.has(at) or (items.get(at) is some(item) and checklist.is_useless(item, marks))
+  }
+}
+
 // What the marked requirements get from everyone comes from the members, so it can't be more than
 // they have. The other requirements can at most be full.
 proof fn others_add_nothing<Item>(

@@ -69,6 +69,38 @@ pub spec fn settles_on(lots: [Lot], needs: [Count], units: [Int]) -> Bool {
   }
 }
 
+// The same, where these are the requirements that it marks as scarce.
+pub spec fn settles_with(lots: [Lot], needs: [Count], units: [Int], marks: [Bool]) -> Bool {
+  opaque
+
+  units.all(count => 0 <= count <= Int.max_value()) and any answer: Evidence {
+    is_shown(lots, needs, answer)
+      and answer.is_scarce == marks
+      and units == range_list(0, needs.size).map(r => units_for(answer.shares, r))
+  }
+}
+
+// Further lots that fit no scarce requirement change nothing.
+pub proof fn settles_beside(
+  lots: [Lot],
+  further: [Lot],
+  needs: [Count],
+  units: [Int],
+  marks: [Bool],
+) {
+  require settles_with(lots, needs, units, marks),
+    every lot in further { not fits_marked(lot, marks) }
+  claim settles_on(lots + further, needs, units)
+
+  prove every answer: Evidence {
+    if is_shown(lots, needs, answer) and answer.is_scarce == marks {
+      is_shown(lots + further, needs, answer)
+    }
+  } by {
+    shown_beside(lots, further, needs, answer)
+  }
+}
+
 // There's only one way to settle, whatever order the lots are in.
 pub proof fn settles_one_way(
   lots: [Lot],
