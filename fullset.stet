@@ -282,7 +282,6 @@ fn Checklist.judge<Item, K: Copy>(
   prove range_list(0, needs.size).map(r => filled(placements, r))
     == range_list(0, needs.size).map(r => units_for(best.shares, r))
   prove @is_settled(items, members, placements)
-  prove @settles_with(items, members, placements, best.is_scarce)
   proof scarce_is_bottleneck(
     self,
     items,

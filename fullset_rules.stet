@@ -1,5 +1,6 @@
 // Defines the words that the claims use. None of this is compiled, and it shares no helper with the
-// code. The one exception is `is_settled`, which is only there for `order_changes_no_lack` to use.
+// code. The exceptions are `is_settled` and `are_settled_lacks`, which are only there for
+// `order_changes_no_lack` and `plans_lack_the_same` to use.
 //
 // The definitions that call a caller's function are opaque, since the prover would otherwise try
 // each function that a program stores, at every mention. The larger ones are opaque for speed.

@@ -69,7 +69,6 @@ proof fn others_change_no_lack<Item, K>(
   useless_table(checklist, items, others, marks)
   settles_beside(own, further, checklist.counts(), checklist.filled_counts(placements), marks)
   table_splits(checklist, items, members, everyone)
-  prove checklist.lists_lacks(placements, plan.lacks)
   prove checklist.shows_lacks(items, everyone, plan.lacks, Settlement {
     lots: own + further,
     placements,
@@ -96,7 +95,6 @@ proof fn table_splits<Item>(
   prove every lot in split + whole { split.count_of(lot) == whole.count_of(lot) } by {
     count_by_member(checklist, items, members, lot)
     count_by_member(checklist, items, others, lot)
-    count_by_member(checklist, items, everyone, lot)
     filter_sum(everyone, at => members.has(at), at => checklist.count_at(items, at, lot))
   }
 }
@@ -107,7 +105,6 @@ proof fn same_rising(a: [Int], b: [Int]) {
   claim a == b
 
   if a.is_empty() or b.is_empty() { return }
-  prove a[a.size - 1] == b[b.size - 1]
   same_rising(a[..a.size - 1], b[..b.size - 1])
 }
 
@@ -128,15 +125,11 @@ proof fn useless_table<Item>(
   earlier = members[..members.size - 1]
   useless_table(checklist, items, earlier, marks)
   useless_lots(checklist, items[last], marks)
-  prove checklist.table_of(items, members)
-    == checklist.table_of(items, earlier) + checklist.lots_of(items[last])
 }
 
 proof fn useless_lots<Item>(checklist: Checklist<Item>, item: Item, marks: [Bool]) {
   require checklist.is_useless(item, marks)
   claim every lot in checklist.lots_of(item) { not fits_marked(lot, marks) }
-
-  if checklist.can_use(item) { prove not fits_marked(checklist.lot_of(item), marks) }
 }
 
 spec fn Checklist.count_at(self, items: [Item], at: Int, lot: Lot) -> Int {
@@ -200,6 +193,7 @@ proof fn same_helping_table<Item, K: Key>(
     helps_by_items(checklist, shuffled, key, key(item))
   }
 
+  // So both counts are the same sum over the items, in two orders.
   count_in_helping(checklist, items, key, lot)
   count_in_helping(checklist, shuffled, key, lot)
   prove shuffled.sum(item => checklist.helping_count(items, key, item, lot))
@@ -263,6 +257,7 @@ proof fn same_settled_lacks<Item, K: Key>(
       }
     }
   } by {
+    // Both settle the same lots, in two orders.
     permutation_transitive(a.lots, table, other_table)
     permutation_transitive(a.lots, other_table, b.lots)
     settles_one_way(
@@ -286,8 +281,6 @@ proof fn same_filled_same_lacks<Item>(
   require checklist.filled_counts(a) == checklist.filled_counts(b)
   require checklist.lists_lacks(a, lacks), checklist.lists_lacks(b, other)
   claim lacks == other
-
-  prove every r in 0..checklist.requirements.size { filled(a, r) == filled(b, r) }
 
   filter_same(
     range_list(0, checklist.requirements.size),

@@ -91,14 +91,6 @@ pub proof fn settles_beside(
   require settles_with(lots, needs, units, marks),
     every lot in further { not fits_marked(lot, marks) }
   claim settles_on(lots + further, needs, units)
-
-  prove every answer: Evidence {
-    if is_shown(lots, needs, answer) and answer.is_scarce == marks {
-      is_shown(lots + further, needs, answer)
-    }
-  } by {
-    shown_beside(lots, further, needs, answer)
-  }
 }
 
 // There's only one way to settle, whatever order the lots are in.

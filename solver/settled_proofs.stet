@@ -446,14 +446,3 @@ proof fn same_units_for(
   moving_the_cut(lots, a.shares, marks, r)
   moving_the_cut(shuffled, b.shares, marks, r)
 }
-
-// Further lots that fit no marked requirement leave the limit as it was, and nothing is taken from
-// them.
-proof fn shown_beside(lots: [Lot], further: [Lot], needs: [Count], answer: Evidence) {
-  require is_shown(lots, needs, answer)
-  require every lot in further { not fits_marked(lot, answer.is_scarce) }
-  claim is_shown(lots + further, needs, answer)
-
-  prove is_valid(lots + further, needs, answer.shares)
-  prove marked_supply(lots + further, answer.is_scarce) == marked_supply(lots, answer.is_scarce)
-}
