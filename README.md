@@ -3,7 +3,8 @@
 Finds the groups that have everything: the suppliers that stock every part, or the crews that hold
 every needed skill. You pass a flat list, a grouping key and a checklist. You get the groups that
 qualify, how many complete sets each could supply, and the others ranked by how little they lack.
-If none has everything, you can ask for a [plan](#plans): a few groups that have it between them.
+If none has everything, you can ask for a [plan](#plans): a few groups that have it between them. It
+can [start from the groups that you name](#starting-from-groups-that-you-name).
 
 An item fills only one place. If it could fill several, items are rearranged until as many places
 as possible are filled, so their order never decides whether a group qualifies.
@@ -129,14 +130,15 @@ This prints `Acme: 1 x motor, 1 x bolt` and `Birch: 3 x bolt, 2 x board`.
 
 A group *can help* if it holds nothing forbidden, and has an item in stock that some requirement
 with places accepts. A plan only uses such groups. Its groups are always *enough*: they fill as many
-places as all that can help would. And without any one of them, the rest would fill fewer.
+places as all that can help would. And without any one of them, the rest would fill fewer. The order
+of your items never changes what a plan lacks.
 
 | You get | What it holds |
 |-|-|
 | `plan.groups` | Each group's `key` and its own `placements` for one set, in the order in which the keys first appear. It's empty if no place can be filled. |
 | `plan.shortfall`, `plan.lacks` | The places that stay unfilled. Like the placements and the sets, they follow the rules above, as if the plan's groups were one. |
 | `plan.sets` | How many complete sets its groups could supply together, or none if it lacks something or a set has no places. |
-| `plan.is_sure` | Whether it's sure that no fewer groups would do. |
+| `plan.is_sure` | Whether it's sure that no fewer groups would do, not counting any that you name. |
 
 **A limit:** the *best* plan has the fewest groups, then the fewest substitutes, and then the
 earliest groups. You get that plan, marked as sure, if any of these holds:
@@ -158,11 +160,51 @@ row passes a different set of tests, and a hundred or so requirements accept eac
 half a minute and 2 GB. If such a plan also needs 50 or more of those suppliers and nearly all of
 their stock, it takes minutes and up to 3.5 GB, as checking their rows as one group would.
 
+### Starting from groups that you name
+
+If some suppliers deliver to you anyway, pass their keys as `named`. The plan turns to them first,
+and *adds* as few other groups as it can. In the example above, say that Dale has the whole kit:
+
+```stet
+  more_rows = rows[..] + [
+    Row { supplier: "Dale", part: "motor", stock: 1 },
+    Row { supplier: "Dale", part: "bolt", stock: 4 },
+    Row { supplier: "Dale", part: "board", stock: 2 },
+  ]
+
+  from_anyone = plan_groups(more_rows, row => row.supplier, kit)
+  from_mine = plan_groups(more_rows, row => row.supplier, kit, named: ["Birch", "Acme"])
+  Console.print(from_anyone.groups.map(group => group.key).join(" and "))
+  Console.print(from_mine.groups.map(group => group.key).join(" and "))
+```
+
+This prints `Dale`, and then `Acme and Birch`.
+
+- If the named groups are enough, the plan adds none. Naming never changes what a plan lacks, or
+  whether the call fails. The order of your list doesn't matter, and a key that no item has is
+  ignored.
+- The added groups are the fewest, then those that need the fewest substitutes, and then the
+  earliest, counting the stock of every named group that can help. The limit above counts only the
+  added groups, and only the unnamed groups that can help. Past it, the comparison with adding one
+  group at a time starts from the named ones.
+- A named group is left out if it can't help, or if the rest would fill as many places without it.
+  That's so even if it would have saved substitutes, so a plan can use more of them than were
+  counted when its added groups were chosen.
+- If there's a choice of which named groups to keep, the plan keeps those that need the fewest
+  substitutes. If more than 12 named groups can help, it may miss that choice.
+- The plan's groups are listed and placed as before, whether they're named or not.
+
+At the sizes above, a plan with named groups usually takes one to ten seconds too. Naming can bring
+an input within the limit, and trying every choice may then take seconds where it took a fraction of
+one. The slow kind of input is still slow: adding the best one of 301 suppliers to 199 named ones
+took about a minute and 4 GB.
+
 ## What's proved, checked and tested
 
 The claims are on `check_groups` and `order_changes_no_lack`, in [fullset.stet](fullset.stet), and
-on `plan_groups`, in [fullset_plan.stet](fullset_plan.stet). They speak of your items, your
-checklist and the answer, in words that [fullset_rules.stet](fullset_rules.stet) defines.
+on `plan_groups` and `plans_lack_the_same`, in [fullset_plan.stet](fullset_plan.stet). They speak of
+your items, your checklist and the answer, in words that [fullset_rules.stet](fullset_rules.stet)
+defines.
 
 **Checked on every call.** The search for an assignment isn't proved. Each of its answers goes
 through a check, and the call panics if that fails. It's proved that any report which you do get has
@@ -181,10 +223,12 @@ these properties, with or without reuse:
 - If the same items come in another order, each near miss is still one, and has the same `lacks`.
 
 The choice of a plan's groups isn't proved either, and is checked in the same way. In any plan that
-you do get:
+you do get, whichever groups you name:
 - Its groups are enough. All that can help couldn't fill more places.
 - Its placements, shortfall, lacks and sets have the properties above, apart from the last, as if
   its groups were one. So it promises no unit twice without reuse.
+- It has the same `lacks` if the same items come in another order, or if you name other groups or
+  none. So naming never leaves more places unfilled.
 
 **Proved,** for calls that don't panic:
 - Each item's key is in the report exactly once, and no other key is. Each group is judged on all
@@ -211,6 +255,9 @@ the tests. To have the claims proved for your own types, put a claim on your fun
 - A plan has no needless group, lists its groups in order, uses the fewest substitutes that they
   allow, is the best or is small enough as its limit says, and is never wrongly sure. Those are
   compared with a model that tries every choice of groups, as far as the limit goes.
+- A plan adds no group if the named ones are enough, and adds and keeps groups as described above.
+  That's compared with the same model. The order of the names, repeats and unknown keys change
+  nothing.
 - Of several faults in an input, a plan reports the one that checking does.
 - Plans of the usual kinds, at the sizes above, take less than a minute.
 - Rearranging doesn't dwarf the time that it takes to try the items.
