@@ -222,11 +222,12 @@ these properties, with or without reuse:
   limit above says.
 - If the same items come in another order, each near miss is still one, and has the same `lacks`.
 
-The choice of a plan's groups isn't proved either, and is checked in the same way. In any plan that
-you do get, whichever groups you name:
+The choice of a plan's groups isn't proved either. Each call checks that they're enough, and panics
+if they aren't. That they're few, that named groups come first and that `is_sure` is right are only
+tested. It's proved that in any plan which you do get, whichever groups you name:
 - Its groups are enough. All that can help couldn't fill more places.
-- Its placements, shortfall, lacks and sets have the properties above, apart from the last, as if
-  its groups were one. So it promises no unit twice without reuse.
+- Its placements, shortfall, lacks and sets are right in the same ways as a report's, as if its
+  groups were one. So it promises no unit twice without reuse.
 - It has the same `lacks` if the same items come in another order, or if you name other groups or
   none. So naming never leaves more places unfilled.
 
@@ -252,15 +253,18 @@ the tests. To have the claims proved for your own types, put a claim on your fun
 - A group's placements use the fewest substitutes, groups that tie come in the order in which their
   keys first appear, and no placement has a count of 0. Those are compared with a model that tries
   every assignment, as are the properties above.
-- A plan has no needless group, lists its groups in order, uses the fewest substitutes that they
-  allow, is the best or is small enough as its limit says, and is never wrongly sure. Those are
-  compared with a model that tries every choice of groups, as far as the limit goes.
-- A plan adds no group if the named ones are enough, and adds and keeps groups as described above.
-  That's compared with the same model. The order of the names, repeats and unknown keys change
+- A plan has no needless group, and is never wrongly sure. Within the limit it's the best plan, and
+  past it, it's no larger than adding one group at a time would make it. It lists its groups in
+  order, and uses the fewest substitutes that those groups allow. All that is compared with a model
+  that tries every choice of groups, as far as the limit goes.
+- A plan adds no group if the named ones are enough. Which groups it adds, and which named ones it
+  keeps, are compared with the same model. The order of the names, repeats and unknown keys change
   nothing.
 - Of several faults in an input, a plan reports the one that checking does.
-- Plans of the usual kinds, at the sizes above, take less than a minute.
-- Rearranging doesn't dwarf the time that it takes to try the items.
+- The large plans in test/ each take less than a minute. Others that are no larger can take minutes
+  if you name groups, as [REVIEWS.md](REVIEWS.md) shows.
+- On drawn groups of 6,000 items, checking takes at most 150 times as long as it does with no places
+  to fill.
 - An item counts as one unit if you give no `quantity`.
 - The wording of the errors.
 
