@@ -1,6 +1,7 @@
 // Checks that asking for a part that's out of stock or rare doesn't make a large plan much slower.
 
 import fullset { Lack }
+import random
 import ./support/parts { Order, draw_rows, keys, need, numbers, part_count, rare, row_of }
 
 fn check_one_more_part(supplier_count: Int, seller_count: Int, count: Int) {
@@ -25,7 +26,45 @@ fn check_one_more_part(supplier_count: Int, seller_count: Int, count: Int) {
   })
 }
 
+// Who has the further part. Each of them has just one.
+type Stockists = nobody | last_seller | some_sellers | every_seller
+
+table Stockists.has_part(self, sellers_after: Int) -> Bool {
+  :nobody       | _ => false
+  :last_seller  | _ => sellers_after == 0
+  :some_sellers | _ => sellers_after % 1000 == 0
+  :every_seller | _ => true
+}
+
+// Draws an order that 40 suppliers could fill. A seller may have more than the last of them is
+// needed for, and the suppliers may be named.
+fn check_drawn_order(seed: u64, stockists: Stockists) {
+  var rng = random.new(seed)
+  (supplier_count, seller_count) = (40, 40_000)
+  count = 201 + rng.below(6)
+  var order = Order {
+    rows: draw_rows(numbers(0, supplier_count), 2000)
+      + draw_rows(numbers(supplier_count, seller_count), 2, [1, 500][rng.below(2)]),
+    requirements: List.filled_by(part_count, part => need(part, count)),
+    named: numbers(0, [0, 20, 40][rng.below(3)]),
+  }
+
+  if rng.below(2) == 0 { order.take_next_parts() }
+  title = "order {seed}, {order.named.size} named"
+  quick = order.run(title)
+
+  wanted = 1 + rng.below(50)
+  order.requirements.push(need(rare, wanted))
+  sellers = numbers(0, seller_count).filter(at => stockists.has_part(seller_count - 1 - at))
+  order.rows.extend(sellers.map(at => row_of(supplier_count + at, rare)))
+  order.run_like(quick, "{title}, and {wanted} of a part that {stockists.name} has", plan => {
+    plan.shortfall == max(wanted - sellers.size, 0)
+      and plan.lacks.all(lack => lack.requirement == rare)
+  })
+}
+
 fn main() {
   check_one_more_part(200, 20_000, 1000)
   check_one_more_part(100, 100_000, 600)
+  for seed in 0..16 { check_drawn_order(u64(seed), Stockists.all[seed % 4]) }
 }

@@ -38,6 +38,13 @@ pub fn need(part: Int, count: Int = 1) -> Requirement<Row> {
   Requirement { name: "{part}", test: fits(_, part), count }
 }
 
+// Lets the next part do as a substitute for each numbered one.
+pub fn Order.take_next_parts(edit self) {
+  for part in 0..part_count {
+    @requirements[part].substitutes.push(fits(_, (part + 1) % part_count))
+  }
+}
+
 pub fn Order.run(self, title: Str, limit: Duration = 60s) -> Timed {
   checklist = Checklist { requirements: @requirements, quantity: stock_of }
   start = Clock.monotonic()
