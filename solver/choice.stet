@@ -78,7 +78,7 @@ fn choose_quickly(start: Tally, candidates: [Int]) -> (List<Int>, Count) {
   (without_needless(start, greedy, shortfall).sorted(), shortfall)
 }
 
-// The further places that a group filled when it was last tried.
+// The most further places that a group could fill when it was last looked at.
 type Gain { group: Int, places: Count }
 
 fn is_better(a: Gain, b: Gain) -> Bool { (-a.places, a.group) < (-b.places, b.group) }
@@ -87,23 +87,30 @@ fn is_better(a: Gain, b: Gain) -> Bool { (-a.places, a.group) < (-b.places, b.gr
 // fills any. Returns those groups and their shortfall.
 //
 // A group's gain never grows as others are added, so it's only tried again while its last gain
-// would win.
+// would win. A trial copies the tally, so it comes only once a cheaper estimate would win too.
 fn choose_greedily(take tally: Tally, candidates: [Int]) -> (List<Int>, Count) {
   untried = candidates.map(group => Gain { group, places: tally.shortfall })
   var queue = Heap.of(untried, is_better), groups = List<Int>()
-  while tally.shortfall > 0 and queue.pop(is_better)?.group is some(group) {
-    trial = tally.plus([group])
-    gain = Gain { group, places: tally.shortfall - trial.shortfall }
-    if gain.places == 0 { continue }
-    if queue.peek() is some(rival) and is_better(rival, gain) {
-      queue.push(gain, is_better)
-    } else {
+  while tally.shortfall > 0 and queue.pop(is_better) is some(last) {
+    group = last.group
+    estimate = min(last.places, tally.most_gain([group]))
+    if not stays_ahead(Gain { group, places: estimate }, edit queue) { continue }
+    trial = tally.trial([group])
+    if stays_ahead(Gain { group, places: tally.shortfall - trial.shortfall }, edit queue) {
       groups.push(group)
       tally = trial
     }
   }
 
   (groups, tally.shortfall)
+}
+
+// Returns whether a gain beats all those in the queue. If not, it's queued, unless it's 0.
+fn stays_ahead(gain: Gain, edit queue: Heap<Gain>) -> Bool {
+  if gain.places == 0 { return false }
+  is_behind = queue.peek() is some(rival) and is_better(rival, gain)
+  if is_behind { queue.push(gain, is_better) }
+  not is_behind
 }
 
 // Returns some of the groups that bring `others` down to this shortfall, as all of them do, and of

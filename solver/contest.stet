@@ -30,13 +30,13 @@ pub fn Contest.new(pool: Pool, start: Tally, shortfall: Count) -> Contest {
 pub fn Contest.try_size(edit self, size: Int) {
   // With no leader, no smaller choice is enough, so no group can be needless.
   round = Round { size, may_have_needless: @leader is not none }
-  @try_all(round, [], @pool.groups, @start)
+  @try_all(round, [], @pool.groups, copy @start)
 }
 
 type Round { size: Int, may_have_needless: Bool }
 
 // Tries each way to add later groups to those that are chosen, which the tally has counted.
-fn Contest.try_all(edit self, round: Round, chosen: [Int], later: [Int], tally: Tally) {
+fn Contest.try_all(edit self, round: Round, chosen: [Int], later: [Int], take tally: Tally) {
   decreases round.size - chosen.size
 
   missing = round.size - chosen.size
@@ -46,7 +46,7 @@ fn Contest.try_all(edit self, round: Round, chosen: [Int], later: [Int], tally: 
     if missing > 1 {
       // allow(deep-input): no choice that's tried has more than 12 groups.
       @try_all(round, groups, later[at + 1..], (copy tally).plus([group]))
-    } else if @may_win(groups) and (copy tally).plus([group]).shortfall == @shortfall {
+    } else if @may_win(groups) and tally.is_completed_by([group], @shortfall) {
       if not (round.may_have_needless and @has_needless(groups)) { @enter(groups) }
     }
   }

@@ -20,6 +20,9 @@ type Demand {
 // A step of a chain. The taker gets units of this kind from the taker before it, or else new ones.
 type Link { taker: Size, depth: Int, kind: Int }
 
+// No groups can fill more further places than these, plus their units that fit an open demand.
+type Ceiling { places: Count, open: BitSet }
+
 pub type Tally {
   catalog: read Catalog,
   // The requirements that the fewest units fit come first. A unit goes to the first that has room,
@@ -32,6 +35,8 @@ pub type Tally {
   levels: List<BitSet>,
   // The fewest places that the groups so far must leave unfilled.
   pub readonly shortfall: Count,
+  // What the last trial showed. It stays true as groups are added, since no gain ever grows.
+  ceiling: Ceiling,
 }
 
 // Starts with no groups. The needs have to add up to an Int, and so do the catalog's quantities.
@@ -56,6 +61,7 @@ pub fn Tally.new(catalog: Catalog, needs: [Count]) -> Tally {
     fits: Frozen.of(fits),
     levels: [BitSet.of(order)],
     shortfall: needs.sum(),
+    ceiling: Ceiling { places: 0, open: BitSet.of(order) },
   }
 }
 
@@ -75,16 +81,65 @@ pub fn Tally.plus(take self, groups: [Int]) -> Tally {
   self
 }
 
+// Returns at least as many further places as these groups would fill. Unlike a trial, it copies
+// nothing, and the dead ends that it finds never have to be found again.
+pub fn Tally.most_gain(edit self, groups: [Int]) -> Count {
+  catalog = @catalog
+  var reaching = 0, open = 0, chain = List<Link>()
+  for group in groups {
+    for kind, units in catalog.offers[group] {
+      if not @find_chain(kind, edit chain) { continue }
+      reaching += units
+      if @fits[kind].has_any(@ceiling.open) { open += units }
+    }
+  }
+
+  min(@shortfall, open + min(reaching - open, @ceiling.places))
+}
+
+// Returns a copy with these groups added, and learns from it what others could gain at most.
+pub fn Tally.trial(edit self, groups: [Int]) -> Tally {
+  from self
+
+  trial = (copy self).plus(groups)
+  var open = BitSet.new()
+  if trial.shortfall > 0 {
+    for level in trial.levels { open.add_all(level) }
+  }
+
+  // The demands that aren't open are full, and only hold units that fit no open one. So every unit
+  // that fits an open one was placed, and the rest of the gain is all the room that there was.
+  var places = @shortfall - trial.shortfall
+  for group in groups {
+    for kind, units in @catalog.offers[group] {
+      if @fits[kind].has_any(open) { places -= units }
+    }
+  }
+
+  @ceiling = Ceiling { places, open }
+  trial
+}
+
+// Returns whether adding these groups would leave no more than this shortfall.
+pub fn Tally.is_completed_by(edit self, groups: [Int], shortfall: Count) -> Bool {
+  @shortfall - @most_gain(groups) <= shortfall and @trial(groups).shortfall <= shortfall
+}
+
 // Places as many of the units as can be placed. The rest would never fill another place.
 fn Tally.place(edit self, kind: Int, units: Count) {
   var spare = units, chain = List<Link>()
-  while spare > 0 and @shortfall > 0 {
-    if chain.is_empty() { chain.push(@first_link(kind) else return) }
+  while spare > 0 and @find_chain(kind, edit chain) { spare -= @move_along(chain, spare) }
+}
+
+// Looks for a chain from a new unit of this kind to an unfilled place, and returns whether it found
+// one.
+fn Tally.find_chain(edit self, kind: Int, edit chain: List<Link>) -> Bool {
+  chain.clear()
+  while @shortfall > 0 {
+    if chain.is_empty() { chain.push(@first_link(kind) else return false) }
     last = chain[chain.size - 1]
-    if @demands[last.taker].unfilled > 0 {
-      spare -= @move_along(chain, spare)
-      chain.clear()
-    } else if @next_link(last) is some(link) {
+    if @demands[last.taker].unfilled > 0 { return true }
+    if @next_link(last) is some(link) {
       chain.push(link)
     } else {
       @deepen(last)
@@ -92,6 +147,8 @@ fn Tally.place(edit self, kind: Int, units: Count) {
       if last.depth >= @levels.size { chain.clear() }
     }
   }
+
+  false
 }
 
 // Returns a link to the shallowest demand that a kind fits.

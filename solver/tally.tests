@@ -15,6 +15,14 @@ test "a later group's unit can make all the earlier ones move" {
   expect first.plus([1]).shortfall == 0 and first.shortfall == 1 << 50
 }
 
+fn draw_groups(edit rng: random.Rng, requirement_count: Int) -> List<List<Lot>> {
+  List.filled_by(12, _ => List.filled_by(rng.below(requirement_count), _ => {
+    fits = Set.of(List.filled_by(rng.below(4), _ => rng.below(requirement_count))).keys()
+    split = rng.below(fits.size + 1)
+    Lot { quantity: 1 + rng.below(4), suits: fits[..split], stands_in_for: fits[split..] }
+  }))
+}
+
 // `best_assignment` checks its own answer, so it can judge problems that are too large for a model.
 test "after each group, the shortfall is that of all the lots so far" (seed: u64) {
   var rng = random.new(seed)
@@ -22,17 +30,31 @@ test "after each group, the shortfall is that of all the lots so far" (seed: u64
   // The larger problems need more than one word for a bit set.
   most_needs = [30, 150][rng.below(2)]
   needs = List<Count>.filled_by(1 + rng.below(most_needs), _ => rng.below(9))
-  groups = List.filled_by(12, _ => List.filled_by(rng.below(needs.size), _ => {
-    fits = Set.of(List.filled_by(rng.below(4), _ => rng.below(needs.size))).keys()
-    split = rng.below(fits.size + 1)
-    Lot { quantity: 1 + rng.below(4), suits: fits[..split], stands_in_for: fits[split..] }
-  }))
-
+  groups = draw_groups(edit rng, needs.size)
   listed = catalog_of(groups)
   var tally = Tally.new(listed, needs), lots = List<Lot>()
   for group, own in groups {
     tally.add([group])
     lots.extend(own)
     expect tally.shortfall == best_assignment(lots, needs).shortfall
+  }
+}
+
+test "whatever was tried before, a gain is never above its estimate" (seed: u64) {
+  var rng = random.new(seed)
+  needs = List<Count>.filled_by(1 + rng.below(12), _ => rng.below(9))
+  listed = catalog_of(draw_groups(edit rng, needs.size))
+  var tally = Tally.new(listed, needs), counted = List<Int>()
+  for next in 0..10 {
+    for _ in 0..6 {
+      tried = Set.of(List.filled_by(1 + rng.below(2), _ => next + rng.below(12 - next))).keys()
+      shortfall = best_assignment(listed.lots(counted + tried), needs).shortfall
+      expect tally.most_gain(tried) >= tally.shortfall - shortfall
+      expect tally.is_completed_by(tried, shortfall)
+      expect shortfall == 0 or not tally.is_completed_by(tried, shortfall - 1)
+    }
+
+    tally.add([next])
+    counted.push(next)
   }
 }
