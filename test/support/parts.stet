@@ -67,3 +67,10 @@ pub fn Order.run_like(self, quick: Timed, title: Str, is_right: fn(Plan<Int>) ->
 }
 
 pub fn keys(plan: Plan<Int>) -> List<Int> { plan.groups.map(group => group.key) }
+
+pub fn substitutes(plan: Plan<Int>) -> Int {
+  plan.groups
+    .flat_map(group => group.placements)
+    .filter(placement => placement.is_substitute)
+    .sum(placement => placement.count)
+}
