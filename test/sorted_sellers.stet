@@ -48,7 +48,32 @@ fn check_one_of_2000(supplier_count: Int) {
   }
 }
 
+// For each seller there's one with more of part 0 and no rare part, which only looks better. With
+// ties, the better choices all have as much of part 0 as is any use, so the order decides.
+fn check_every_order(size: Int, seller_count: Int, has_ties: Bool) {
+  most = (if has_ties { 100_000 } else { 10_000 }) / size
+  title = "{size} of {seller_count} sellers with up to {most}"
+  rising = List.filled_by(seller_count / 2, at => (at + 1) * 2 * most / seller_count)
+  var shuffled = copy rising, rng = random.new(1)
+  rng.shuffle(edit shuffled)
+  orders = [rising.reversed(), rising, shuffled].map(stocks => {
+    decoys = stocks.map(n => row_of(1_000_000 + n, 0, 2 * n))
+    order_beside(50, sellers_with(stocks) + decoys, size)
+  })
+
+  quick = orders[0].run("{title}, falling")
+  for at, name in ["rising", "shuffled"] {
+    orders[1 + at].run_like(quick, "{title}, {name}", plan => {
+      is_same = keys(plan).sorted() == keys(quick.plan).sorted()
+      added(plan).size == size and plan.is_sure and plan.shortfall == 0 and (has_ties or is_same)
+    })
+  }
+}
+
 fn main() {
   check_one_of_2000(50)
   check_one_of_2000(200)
+  for (size, seller_count) in [(1, 20_000), (2, 100), (3, 40)] {
+    for has_ties in [false, true] { check_every_order(size, seller_count, has_ties) }
+  }
 }
