@@ -261,10 +261,8 @@ the tests. To have the claims proved for your own types, put a claim on your fun
   keeps, are compared with the same model. The order of the names, repeats and unknown keys change
   nothing.
 - Of several faults in an input, a plan reports the one that checking does.
-- The large plans in test/ each take less than a minute. Others that are no larger can take minutes
-  if you name groups, as [REVIEWS.md](REVIEWS.md) shows.
-- On drawn large plans, a further part that's rare or out of stock at most triples the time, plus two
-  seconds.
+- The large plans in test/ each take less than a minute. On some of them, a further part that's rare
+  or out of stock, or another order of the sellers, at most triples the time, plus two seconds.
 - On drawn groups of 6,000 items, checking takes at most 150 times as long as it does with no places
   to fill.
 - An item counts as one unit if you give no `quantity`.

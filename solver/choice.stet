@@ -59,12 +59,12 @@ fn choose_needed(pool: Pool, start: Tally) -> List<Int> {
   // If none of them is needed, or all are, there's no other choice.
   if groups.is_empty() or groups.size == pool.groups.size { return groups }
   var contest = Contest.new(pool, start, shortfall)
-  contest.enter(groups)
+  contest.enter(groups, wins_ties: true)
   if contest.is_won() { return groups }
 
   // The best choice may be too large to be tried, so this one starts from the parts that suit.
   suited_first = Set.of(pool.best_suited() + groups).keys()
-  contest.enter(without_needless(start, suited_first, shortfall))
+  contest.enter(without_needless(start, suited_first, shortfall), wins_ties: true)
   for size in 1..=min(largest_tried(pool.groups.size), pool.groups.size) {
     if not contest.is_won() { contest.try_size(size) }
   }

@@ -6,50 +6,104 @@ import ./pool { Pool }
 import ./search
 import ./tally { Tally }
 
-pub data Entry { groups: List<Int>, substitutes: Count }
+// A tie goes to the fewer groups, and then to the earlier ones, unless the leader wins ties.
+pub data Entry { groups: List<Int>, substitutes: Count, wins_ties: Bool = false }
+
+// A tally of a choice's groups, up to and including this one.
+type Step { group: Int, tally: Tally }
 
 pub type Contest {
   pool: read Pool,
   // This has counted just what the pool is given.
-  start: read Tally,
+  start: Tally,
+  // The steps of the last choice that was tested, which the next one often begins with.
+  steps: List<Step> = [],
   shortfall: Count,
   floor: Floor? = none,
   // How many given lots have been searched since the floor last learned.
   repeated_work: Int = 0,
-  // A later choice has to need fewer substitutes to replace this.
   pub readonly leader: Entry? = none,
 }
 
 // A choice is enough if it leaves just this shortfall. No choice may leave less.
-pub fn Contest.new(pool: Pool, start: Tally, shortfall: Count) -> Contest {
+pub fn Contest.new(pool: Pool, take start: Tally, shortfall: Count) -> Contest {
   Contest { pool, start, shortfall }
 }
 
-// Enters each choice of `size` groups that's enough and has no needless one, the earliest first.
-// All the smaller sizes have to have been tried.
+// Enters the best choice of `size` groups that's enough and has no needless one, or the earliest of
+// those. All the smaller sizes have to have been tried.
+//
+// It turns to the choices with the lowest floor first. If they were taken in their order, each
+// might beat the last, and all of them would have to be searched. But those that only differ in
+// their last group are tried together, since they share a tally.
 pub fn Contest.try_size(edit self, size: Int) {
   // With no leader, no smaller choice is enough, so no group can be needless.
-  round = Round { size, may_have_needless: @leader is not none }
-  @try_all(round, [], @pool.groups, copy @start)
+  may_have_needless = @leader is not none
+  if size == 1 { return @try_endings([], may_have_needless) }
+  var queue = prospects(choices(@pool.groups, size)), tried = Set<List<Int>>()
+  while @next_prospect(edit queue) is some(groups) {
+    first = groups[..size - 1]
+    if tried.add(first) { @try_endings(first, may_have_needless) }
+  }
 }
 
-type Round { size: Int, may_have_needless: Bool }
+// Tries each way to add one later group to these.
+fn Contest.try_endings(edit self, first: [Int], may_have_needless: Bool) {
+  later = @pool.groups.filter(group => first.all(earlier => earlier < group))
+  var queue = prospects(later.map(group => first + [group]))
+  while @next_prospect(edit queue) is some(groups) {
+    if @is_enough(groups) and not (may_have_needless and @has_needless(groups)) { @enter(groups) }
+  }
+}
 
-// Tries each way to add later groups to those that are chosen, which the tally has counted.
-fn Contest.try_all(edit self, round: Round, chosen: [Int], later: [Int], take tally: Tally) {
-  decreases round.size - chosen.size
+// A choice that needs at least this many substitutes, by so many of the floor's lessons.
+type Prospect { groups: List<Int>, least: i128 = 0, lessons: Size = 0 }
 
-  missing = round.size - chosen.size
-  for at in 0..=later.size - missing {
-    group = later[at]
-    groups = chosen + [group]
-    if missing > 1 {
-      // allow(deep-input): no choice that's tried has more than 12 groups.
-      @try_all(round, groups, later[at + 1..], (copy tally).plus([group]))
-    } else if @may_win(groups) and tally.is_completed_by([group], @shortfall) {
-      if not (round.may_have_needless and @has_needless(groups)) { @enter(groups) }
+fn is_better(a: Prospect, b: Prospect) -> Bool { (a.least, a.groups[..]) < (b.least, b.groups[..]) }
+
+fn prospects(take all: List<List<Int>>) -> Heap<Prospect> {
+  Heap.of(all.map(groups => Prospect { groups }), is_better)
+}
+
+// Takes out the choice with the lowest floor, or the earliest of those, if it could still win.
+fn Contest.next_prospect(self, edit queue: Heap<Prospect>) -> List<Int>? {
+  while queue.pop(is_better) is some(next) and @would_lead(next.groups, next.least) {
+    floor = @floor else return next.groups
+    if next.lessons == floor.lesson_count() { return next.groups }
+    least = max(next.least, floor.least(next.groups, skipped: next.lessons))
+    if @would_lead(next.groups, least) {
+      queue.push(Prospect { groups: next.groups, least, lessons: floor.lesson_count() }, is_better)
     }
   }
+
+  none
+}
+
+// Lists the ways to choose this many of the groups, with the earliest first.
+fn choices(groups: [Int], size: Int) -> List<List<Int>> {
+  decreases size
+
+  if size <= 0 { return [[]] }
+  var all = List<List<Int>>()
+  for at in 0..=groups.size - size {
+    // allow(deep-input): no choice that's tried has more than 12 groups.
+    for rest in choices(groups[at + 1..], size - 1) { all.push(groups[at..=at] + rest) }
+  }
+
+  all
+}
+
+fn Contest.is_enough(edit self, groups: [Int]) -> Bool {
+  last = groups.size - 1
+  for at, group in groups[..last] {
+    if @steps.get(at)?.group == group { continue }
+    @steps.truncate(at)
+    before = if at == 0 { copy @start } else { copy @steps[at - 1].tally }
+    @steps.push(Step { group, tally: before.plus([group]) })
+  }
+
+  edit tally = if last == 0 { @start } else { @steps[last - 1].tally }
+  tally.is_completed_by(groups[last..], @shortfall)
 }
 
 fn Contest.has_needless(self, groups: [Int]) -> Bool {
@@ -58,17 +112,17 @@ fn Contest.has_needless(self, groups: [Int]) -> Bool {
   })
 }
 
-fn Contest.may_win(self, groups: [Int]) -> Bool {
-  to_beat = @leader?.substitutes else return true
-  if @floor is some(floor) { not floor.reaches(groups, to_beat) } else { to_beat > 0 }
+fn Contest.would_lead(self, groups: [Int], substitutes: i128) -> Bool {
+  leader = @leader else return true
+  if substitutes != leader.substitutes { return substitutes < leader.substitutes }
+  not leader.wins_ties and (groups.size, groups) < (leader.groups.size, leader.groups[..])
 }
 
 // Enters a choice that's enough.
-pub fn Contest.enter(edit self, take groups: List<Int>) {
+pub fn Contest.enter(edit self, take groups: List<Int>, wins_ties: Bool = false) {
   (substitutes, bids) = search.fewest_substitutes(@pool.lots(groups), @pool.needs)
   if substitutes > 0 { @learn(bids, groups.size) }
-  if @leader is some(leader) and leader.substitutes <= substitutes { return }
-  @leader = Entry { groups, substitutes }
+  if @would_lead(groups, substitutes) { @leader = Entry { groups, substitutes, wins_ties } }
 }
 
 // A floor values every group each time that it learns. That only pays if a group is in many

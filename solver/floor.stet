@@ -35,12 +35,17 @@ fn suited_units(pool: Pool, offer: Offer) -> Supply {
   supply
 }
 
-// Returns true only if the groups need this many substitutes, or more.
-pub fn Floor.reaches(self, groups: [Int], substitutes: Count) -> Bool {
-  max(@unsuited_places(groups) - @shortfall, 0) >= substitutes
-    or @valuations.any(
-      valuation => valuation.target - groups.sum(group => valuation.worths[group]) >= substitutes
-    )
+pub fn Floor.lesson_count(self) -> Size { @valuations.size }
+
+// Returns a number of substitutes that the groups can't do with fewer than. A caller that has asked
+// before can skip the lessons that there were then, and keep the larger answer.
+pub fn Floor.least(self, groups: [Int], skipped: Size = 0) -> i128 {
+  var least: i128 = if skipped == 0 { max(@unsuited_places(groups) - @shortfall, 0) } else { 0 }
+  for valuation in @valuations[skipped..] {
+    least = max(least, valuation.target - groups.sum(group => valuation.worths[group]))
+  }
+
+  least
 }
 
 // Returns how many places would have no unit that suits them, even if requirements didn't compete.

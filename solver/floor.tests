@@ -28,11 +28,13 @@ test "a floor is never too high, and is exact for a choice that it has learned f
     .filled_by(32, bits => all.filter(group => ((bits >> group) & 1) == 1))
     .filter(groups => best_assignment(five.lots(groups), needs).shortfall == shortfall)
 
-  var least = Floor.new(five, shortfall)
-  for groups in enough { least.learn(fewest_substitutes(five.lots(groups), needs).1) }
+  var learned = Floor.new(five, shortfall)
+  for groups in enough {
+    learned.learn(fewest_substitutes(five.lots(groups), needs).1)
+  }
 
   for groups in enough {
     (substitutes, _) = fewest_substitutes(five.lots(groups), needs)
-    expect least.reaches(groups, substitutes) and not least.reaches(groups, substitutes + 1)
+    expect learned.least(groups) == substitutes
   }
 }
