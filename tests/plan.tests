@@ -265,16 +265,27 @@ test "among very many named suppliers, later bolts are still preferred to earlie
       + ["Birch: 1 board", "0 short, 1 set, sure"]
 }
 
-// NOTES.md has an open question about this.
-test "a named supplier isn't kept just to avoid substitutes" {
-  rows = [
-    row("Home", "bolt", 4),
-    row("Acme", "screw", 4),
-    row("Acme", "board"),
-    row("Birch", "board"),
-  ]
+fn home_and_acme() -> List<Row> {
+  [row("Home", "bolt", 4), row("Acme", "screw", 4), row("Acme", "board")]
+}
+
+test "a stranger's substitutes don't replace a named supplier's real parts" {
+  var rows = home_and_acme()
+  rows.insert(each(1, 3), row("Birch", "board"))
   expect describe(rows, bolts_and_board(), ["Home"])
-    == ["Acme: 4 bolt by screw, 1 board", "0 short, 1 set, sure"]
+    == ["Home: 4 bolt", "Birch: 1 board", "0 short, 1 set, sure"]
+}
+
+test "a named supplier isn't kept just to avoid substitutes, and nor is another added" {
+  acme_alone: List<Text> = ["Acme: 4 bolt by screw, 1 board", "0 short, 1 set, sure"]
+  expect describe(home_and_acme(), bolts_and_board(), ["Home"]) == acme_alone
+  expect describe(home_and_acme() + [row("Birch", "board")], bolts_and_board()) == acme_alone
+}
+
+test "of two strangers that each make the named supplier needless, the better is added" {
+  cole = [row("Cole", "bolt"), row("Cole", "screw", 3), row("Cole", "board")]
+  expect describe(home_and_acme() + cole, bolts_and_board(), ["Home"])
+    == ["Cole: 1 bolt, 3 bolt by screw, 1 board", "0 short, 1 set, sure"]
 }
 
 test "a named supplier that has something forbidden in stock is no help" {
