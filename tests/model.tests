@@ -337,6 +337,35 @@ fn random_named_case(edit rng: random.Rng, group_count: Int) -> Case {
   case
 }
 
+// Makes an order for a few parts, each of which has a substitute of its own. The first groups are
+// named, and mostly have the real parts, while the others often have substitutes.
+fn random_order_case(edit rng: random.Rng, named_count: Int, other_count: Int) -> Case {
+  part_count = 2 + rng.below(3)
+  most_places = [3, 6, 12][rng.below(3)]
+  requirements = List.filled_by(part_count, part => Requirement<Item> {
+    name: "need {part}",
+    test: has_tag(_, part),
+    count: 1 + rng.below(most_places),
+    substitutes: [has_tag(_, part_count + part)],
+  })
+
+  var items = List.filled_by(named_count + other_count, group => group).flat_map(group => {
+    is_named = group < named_count
+    List.filled_by(1 + rng.below(if is_named { 2 } else { 4 }), _ => {
+      is_substitute = rng.below(if is_named { 8 } else { 2 }) == 0
+      Item {
+        group,
+        tags: [rng.below(part_count) + if is_substitute { part_count } else { 0 }],
+        quantity: 1 + rng.below(4),
+      }
+    })
+  })
+
+  rng.shuffle(edit items)
+  checklist = Checklist { requirements, quantity: quantity_of, allows_reuse: rng.below(8) == 0 }
+  Case { items, checklist, named: List.filled_by(named_count, group => group) }
+}
+
 fn Case.plan(self) -> fullset.Plan<Int> {
   plan_groups(@items, item => item.group, @checklist, @named)
 }
@@ -376,13 +405,19 @@ fn choices(groups: [Int], size: Int) -> List<List<Int>> {
   choices(groups[1..], size - 1).map(rest => groups[..1] + rest) + choices(groups[1..], size)
 }
 
-// Returns the best choice of up to `largest` groups to add that leaves this shortfall.
+// Returns the best choice of up to `largest` groups to add that leaves this shortfall. Every case
+// here is modest, so with up to four named groups, it's the substitutes really ordered that count.
 fn Case.best_choice(self, shortfall: Int, largest: Int) -> List<Int>? {
   usual = @named_helpers()
   for size in 0..=largest {
     enough =
       choices(@unnamed(@helpers()), size).filter(groups => @together(usual + groups).0 == shortfall)
-    if enough.min_by(groups => @together(usual + groups).1) is some(best) { return best }
+    best = enough.min_by(groups => {
+      if usual.size > 4 { return @together(usual + groups).1 }
+      @fewest_substitutes_beside(groups, shortfall) else panic("these are enough")
+    })
+
+    if best is some(groups) { return groups }
   }
 
   none
@@ -495,6 +530,13 @@ test "plans that have most of their groups named agree with it too" (seed: u64) 
 test "plans that add to named groups from many others are the best or are good enough" (seed: u64) {
   var rng = random.new(seed)
   random_named_case(edit rng, [16, 24, 60, 160][rng.below(4)]).expect_plan()
+}
+
+test "beside up to four named groups, no other choice would order fewer substitutes" (seed: u64) {
+  var rng = random.new(seed)
+  for _ in 0..3 {
+    random_order_case(edit rng, 1 + rng.below(4), 2 + rng.below(7)).expect_plan()
+  }
 }
 
 test "naming the groups of a plan, and any others, adds none and loses no place" (seed: u64) {
