@@ -1,14 +1,7 @@
 # Notes
 
 ## Open questions about the spec
-- May a plan keep a named group only to avoid substitutes? Rule 12 says no, so it doesn't. The added
-  groups are chosen as if all the named ones that can help were used, and then the needless named
-  ones are left out. So a plan can end up with more substitutes than were counted. Say that I need 4
-  bolts, for which screws will do, and 1 board. I name Home, which has 4 bolts. Acme has 4 screws
-  and a board, and Birch has a board. Beside Home, neither needs a substitute, so the earlier, Acme,
-  is added. That makes Home needless, and the plan is Acme with its screws, though Home and Birch
-  would have had none. Ranking by the substitutes that remain would mean trying every set of named
-  groups beside every choice, and the limit on the best plan allows any number of named ones.
+None.
 
 ## Rules that must always hold
 1. Nothing of mine is promised twice: no item fills two places unless I allow reuse, and it only
@@ -45,6 +38,11 @@
 19. Naming groups never leaves more places unfilled than naming none.
 20. If I name no group, I get the same plan as if I'd given no list. The order of my list doesn't
     matter, and a key that no item has is ignored.
+21. If the list is modest, at most four named groups can help, and the added ones are within the
+    limit on the best plan, then no other choice that's enough, has no needless group and adds as
+    few would order fewer substitutes. A list is modest if at most 200 groups can help, with at most
+    10,000 rows between them that some requirement accepts.
+22. Saving substitutes never costs me a further added group, or puts a needless one in my plan.
 
 ## Other rules that a user would notice
 - A group exists only if some item has its key, so an empty list gives an empty report.
@@ -59,5 +57,7 @@
 - The memory that reuse takes, which README.md gives, is acceptable.
 - Of the named groups, a plan aims for the fewest substitutes, and not for the fewest groups.
 - A named group isn't drawn on before an added one in the same plan, since they're placed as one.
+- A row that's out of stock, or that only a requirement with a count of 0 accepts, doesn't count
+  toward the 10,000 of a modest list.
 - The slow kind of plan that README.md describes is acceptable, and so is "not sure" past its limit.
 - Too large a total for a plan has the same error, in the same words, as for one group.

@@ -131,7 +131,8 @@ This prints `Acme: 1 x motor, 1 x bolt` and `Birch: 3 x bolt, 2 x board`.
 A group *can help* if it holds nothing forbidden, and has an item in stock that some requirement
 with places accepts. A plan only uses such groups. Its groups are always *enough*: they fill as many
 places as all that can help would. And without any one of them, the rest would fill fewer. The order
-of your items never changes what a plan lacks.
+of your items never changes what a plan lacks. A list is *modest* if at most 200 groups can help,
+and they have at most 10,000 such items between them.
 
 | You get | What it holds |
 |-|-|
@@ -183,13 +184,14 @@ This prints `Dale`, and then `Acme and Birch`.
 - If the named groups are enough, the plan adds none. Naming never changes what a plan lacks, or
   whether the call fails. The order of your list doesn't matter, and a key that no item has is
   ignored.
-- The added groups are the fewest, then those that need the fewest substitutes, and then the
-  earliest, counting the stock of every named group that can help. The limit above counts only the
-  added groups, and only the unnamed groups that can help. Past it, the comparison with adding one
-  group at a time starts from the named ones.
 - A named group is left out if it can't help, or if the rest would fill as many places without it.
-  That's so even if it would have saved substitutes, so a plan can use more of them than were
-  counted when its added groups were chosen.
+  That's so even if it would have saved substitutes.
+- The added groups are the fewest, then those with which the plan orders the fewest substitutes, and
+  then the earliest. The limit above counts only the added groups, and only the unnamed groups that
+  can help. Past it, the comparison with adding one group at a time starts from the named ones.
+- **A further limit:** if the list isn't modest, or more than four named groups can help, the added
+  groups are ranked as if every named one stayed in the plan. Once the needless ones are left out,
+  the plan may order more substitutes than another choice would.
 - If there's a choice of which named groups to keep, the plan keeps those that need the fewest
   substitutes. If more than 12 named groups can help, it may miss that choice.
 - The plan's groups are listed and placed as before, whether they're named or not.
@@ -258,7 +260,8 @@ the tests. To have the claims proved for your own types, put a claim on your fun
   order, and uses the fewest substitutes that those groups allow. All that is compared with a model
   that tries every choice of groups, as far as the limit goes.
 - A plan adds no group if the named ones are enough. Which groups it adds, and which named ones it
-  keeps, are compared with the same model. The order of the names, repeats and unknown keys change
+  keeps, are compared with the same model. With up to four names, it counts the substitutes that are
+  really ordered, beside every set of named groups. The order of the names, repeats and unknown keys change
   nothing.
 - Of several faults in an input, a plan reports the one that checking does.
 - The large plans in test/ each take less than a minute. On some of them, a further part that's rare

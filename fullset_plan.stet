@@ -181,7 +181,8 @@ fn Checklist.helpers<Item, K: Key + Copy>(
     proof weigh_one_more(self, items, key, keys.keys(), group_key)
     keys.add(group_key)
     units += group.units
-    catalog.add(take group.lots)
+    row_count = group.useful_row_count(needs)
+    catalog.add(take group.lots, row_count)
   }
 
   prove @are_helpers(items, key, keys)
@@ -195,10 +196,23 @@ fn Checklist.helpers<Item, K: Key + Copy>(
 fn Group.can_help(self, needs: [Count]) -> Bool {
   claim result == (@forbidden.is_empty() and @fits_a_place(needs))
 
-  @forbidden.is_empty()
-    and @lots.any(
-      lot => lot.suits.any(r => needs[r] > 0) or lot.stands_in_for.any(r => needs[r] > 0)
-    )
+  @forbidden.is_empty() and @lots.any(lot => has_a_place(lot, needs))
+}
+
+// Returns how many items could fill a place. With reuse, one item has several lots in a row.
+fn Group.useful_row_count(self, needs: [Count]) -> Int {
+  var count = 0, last: Int? = none
+  for at, lot in @lots {
+    if last == @sources[at] or not has_a_place(lot, needs) { continue }
+    count += 1
+    last = @sources[at]
+  }
+
+  count
+}
+
+fn has_a_place(lot: Lot, needs: [Count]) -> Bool {
+  lot.suits.any(r => needs[r] > 0) or lot.stands_in_for.any(r => needs[r] > 0)
 }
 
 // Returns the indexes of the items that have one of these keys.

@@ -16,12 +16,15 @@ pub type Catalog {
   // A kind's number is its position here.
   kinds: Map<Kind, Int>,
   pub readonly offers: List<Offer>,
+  // How many of the caller's items could fill a place.
+  pub readonly row_count: Int = 0,
 }
 
 pub fn Catalog.new() -> Catalog { Catalog { kinds: Map(), offers: [] } }
 
 // Adds a group. Its quantities have to add up to an Int.
-pub fn Catalog.add(edit self, take lots: List<Lot>) {
+pub fn Catalog.add(edit self, take lots: List<Lot>, row_count: Int) {
+  @row_count += row_count
   var offer = Map<Int, Count>()
   for lot in take lots {
     Lot { quantity, suits, stands_in_for } = take lot

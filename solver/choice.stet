@@ -1,10 +1,13 @@
 // Chooses a few of a catalog's groups that are enough, which means that they fill as many places as
 // all of them would.
 
+part choice_modest
+
 import ./assignment { Count }
 import ./catalog { Catalog }
-import ./contest { Contest }
+import ./contest { Contest, Entry, choices }
 import ./pool { Pool }
+import ./search
 import ./tally { Tally }
 
 // The groups are in rising order. `is_sure` says that no fewer unnamed ones would be enough.
@@ -18,42 +21,69 @@ table largest_tried(group_count: Int) -> Int {
   else     => 1
 }
 
+type Chooser {
+  catalog: read Catalog,
+  needs: [Count],
+  // A tally of no groups.
+  empty: Tally,
+  // The named groups and the rest, each in rising order.
+  usual: List<Int>,
+  others: List<Int>,
+}
+
+// The unnamed groups of a choice, and the named ones. Together they leave this shortfall.
+type Lineup { added: List<Int>, kept: List<Int> = [], shortfall: Count }
+
 // Adds as few other groups as it can to the named ones, and then keeps just the named ones that are
 // needed. The needs have to add up to an Int, and so do the catalog's quantities.
 pub fn choose_groups(catalog: Catalog, needs: [Count], named: Set<Int> = Set()) -> Choice {
-  empty = Tally.new(catalog, needs)
-  usual = named.keys().sorted()
-  others = List.filled_by(catalog.offers.size, group => group).filter(group => not named.has(group))
-  added = choose_fewest(
-    Pool { catalog, needs, groups: others, given: catalog.merged(usual) },
-    (copy empty).plus(usual),
-  )
-  if usual.is_empty() { return added }
-
-  // An added group is needed beside all the named ones, so it's still needed beside fewer.
-  kept = choose_needed(
-    Pool { catalog, needs, groups: usual, given: catalog.merged(added.groups) },
-    empty.plus(added.groups),
-  )
-  Choice { groups: (added.groups + kept).sorted(), is_sure: added.is_sure }
-}
-
-// Here and below, `start` has counted just what the pool is given.
-fn choose_fewest(pool: Pool, start: Tally) -> Choice {
-  (groups, shortfall) = choose_quickly(start, pool.groups)
-  largest = largest_tried(pool.groups.size)
-  var contest = Contest.new(pool, start, shortfall)
-  for size in 1..=min(largest, groups.size) {
-    contest.try_size(size)
-    if contest.leader is some(best) { return Choice { groups: best.groups, is_sure: true } }
+  chooser = Chooser {
+    catalog,
+    needs,
+    empty: Tally.new(catalog, needs),
+    usual: named.keys().sorted(),
+    others: List
+      .filled_by(catalog.offers.size, group => group)
+      .filter(group => not named.has(group)),
   }
 
-  Choice { is_sure: groups.size <= largest + 1, groups }
+  largest = largest_tried(chooser.others.size)
+  (added, shortfall) = chooser.choose_fewest(largest)
+  var lineup = Lineup { added, kept: chooser.choose_needed(added), shortfall }
+  if is_modest(catalog) and added.size <= largest { chooser.rank_by_what_is_ordered(edit lineup) }
+  Choice { groups: lineup.groups().sorted(), is_sure: lineup.added.size <= largest + 1 }
 }
 
-// Chooses among groups that cost no delivery. So long as none is needless, it's their substitutes
-// that matter, and not their number.
-fn choose_needed(pool: Pool, start: Tally) -> List<Int> {
+fn Lineup.groups(self) -> List<Int> { @added + @kept }
+
+// Returns a pool of candidates to add to the given groups, and a tally of those.
+fn Chooser.pool(self, candidates: [Int], given: [Int]) -> (Pool, Tally) {
+  (
+    Pool { catalog: @catalog, needs: @needs, groups: candidates, given: @catalog.merged(given) },
+    (copy @empty).plus(given),
+  )
+}
+
+// Returns the groups to add to all the named ones, and their shortfall.
+fn Chooser.choose_fewest(self, largest: Int) -> (List<Int>, Count) {
+  (pool, start) = @pool(@others, given: @usual)
+  (groups, shortfall) = choose_quickly(start, pool.groups)
+  var contest = Contest.new(pool, start, shortfall)
+  for size in 1..=min(largest, groups.size) {
+    // No smaller choice is enough, so no group can be needless.
+    contest.try_size(size, _ => true)
+    if contest.leader is some(best) { return (best.groups, shortfall) }
+  }
+
+  (groups, shortfall)
+}
+
+// Chooses among the named groups, which cost no delivery. So long as none is needless, it's their
+// substitutes that matter, and not their number. Each added group has to be needed beside all of
+// them, and so is still needed beside fewer.
+fn Chooser.choose_needed(self, added: [Int]) -> List<Int> {
+  if @usual.is_empty() { return [] }
+  (pool, start) = @pool(@usual, given: added)
   (groups, shortfall) = choose_quickly(start, pool.groups)
 
   // If none of them is needed, or all are, there's no other choice.
@@ -66,10 +96,17 @@ fn choose_needed(pool: Pool, start: Tally) -> List<Int> {
   suited_first = Set.of(pool.best_suited() + groups).keys()
   contest.enter(without_needless(start, suited_first, shortfall), wins_ties: true)
   for size in 1..=min(largest_tried(pool.groups.size), pool.groups.size) {
-    if not contest.is_won() { contest.try_size(size) }
+    if contest.is_won() { break }
+    contest.try_size(size, tried => not has_needless(start, tried, shortfall))
   }
 
   contest.leader?.groups else panic("a choice was entered")
+}
+
+fn has_needless(others: Tally, groups: [Int], shortfall: Count) -> Bool {
+  groups.any(left_out => {
+    (copy others).plus(groups.filter(group => group != left_out)).shortfall == shortfall
+  })
 }
 
 // Returns some of the candidates that are enough, of which none is needless, and their shortfall.

@@ -4,7 +4,7 @@ import ./assignment { Lot }
 fn choose_among(groups: [List<Int>], requirement_count: Int) -> Choice {
   var listed = Catalog.new()
   for stocked in groups {
-    listed.add(stocked.map(r => Lot { quantity: 1, suits: [r] }))
+    listed.add(stocked.map(r => Lot { quantity: 1, suits: [r] }), stocked.size)
   }
 
   choose_groups(listed, List<Count>.filled(requirement_count, 1))

@@ -22,37 +22,39 @@ pub type Contest {
   floor: Floor? = none,
   // How many given lots have been searched since the floor last learned.
   repeated_work: Int = 0,
-  pub readonly leader: Entry? = none,
+  pub readonly leader: Entry?,
 }
 
 // A choice is enough if it leaves just this shortfall. No choice may leave less.
-pub fn Contest.new(pool: Pool, take start: Tally, shortfall: Count) -> Contest {
-  Contest { pool, start, shortfall }
+pub fn Contest.new(
+  pool: Pool,
+  take start: Tally,
+  shortfall: Count,
+  take leader: Entry? = none,
+) -> Contest {
+  Contest { pool, start, shortfall, leader }
 }
 
-// Enters the best choice of `size` groups that's enough and has no needless one, or the earliest of
-// those. All the smaller sizes have to have been tried.
+// Enters the best choice of `size` groups that's enough and is allowed, or the earliest of those.
 //
 // It turns to the choices with the lowest floor first. If they were taken in their order, each
 // might beat the last, and all of them would have to be searched. But those that only differ in
 // their last group are tried together, since they share a tally.
-pub fn Contest.try_size(edit self, size: Int) {
-  // With no leader, no smaller choice is enough, so no group can be needless.
-  may_have_needless = @leader is not none
-  if size == 1 { return @try_endings([], may_have_needless) }
+pub fn Contest.try_size(edit self, size: Int, is_allowed: fn([Int]) -> Bool) {
+  if size == 1 { return @try_endings([], is_allowed) }
   var queue = prospects(choices(@pool.groups, size)), tried = Set<List<Int>>()
   while @next_prospect(edit queue) is some(groups) {
     first = groups[..size - 1]
-    if tried.add(first) { @try_endings(first, may_have_needless) }
+    if tried.add(first) { @try_endings(first, is_allowed) }
   }
 }
 
 // Tries each way to add one later group to these.
-fn Contest.try_endings(edit self, first: [Int], may_have_needless: Bool) {
+fn Contest.try_endings(edit self, first: [Int], is_allowed: fn([Int]) -> Bool) {
   later = @pool.groups.filter(group => first.all(earlier => earlier < group))
   var queue = prospects(later.map(group => first + [group]))
   while @next_prospect(edit queue) is some(groups) {
-    if @is_enough(groups) and not (may_have_needless and @has_needless(groups)) { @enter(groups) }
+    if @is_enough(groups) and is_allowed(groups) { @enter(groups) }
   }
 }
 
@@ -80,7 +82,7 @@ fn Contest.next_prospect(self, edit queue: Heap<Prospect>) -> List<Int>? {
 }
 
 // Lists the ways to choose this many of the groups, with the earliest first.
-fn choices(groups: [Int], size: Int) -> List<List<Int>> {
+pub fn choices(groups: [Int], size: Int) -> List<List<Int>> {
   decreases size
 
   if size <= 0 { return [[]] }
@@ -104,12 +106,6 @@ fn Contest.is_enough(edit self, groups: [Int]) -> Bool {
 
   edit tally = if last == 0 { @start } else { @steps[last - 1].tally }
   tally.is_completed_by(groups[last..], @shortfall)
-}
-
-fn Contest.has_needless(self, groups: [Int]) -> Bool {
-  groups.any(left_out => {
-    (copy @start).plus(groups.filter(group => group != left_out)).shortfall == @shortfall
-  })
 }
 
 fn Contest.would_lead(self, groups: [Int], substitutes: i128) -> Bool {

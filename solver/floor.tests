@@ -9,7 +9,7 @@ test "a floor is never too high, and is exact for a choice that it has learned f
   scale = [1, 1 << 54][rng.below(2)]
   needs = List<Count>.filled_by(1 + rng.below(8), _ => scale * rng.below(4))
   for _ in 0..6 {
-    listed.add(List.filled_by(rng.below(2 * needs.size), _ => {
+    lots = List.filled_by(rng.below(2 * needs.size), _ => {
       fits = Set.of(List.filled_by(1 + rng.below(3), _ => rng.below(needs.size))).keys()
       split = rng.below(fits.size + 1)
       Lot {
@@ -17,7 +17,9 @@ test "a floor is never too high, and is exact for a choice that it has learned f
         suits: fits[..split],
         stands_in_for: fits[split..],
       }
-    }))
+    })
+
+    listed.add(lots, lots.size)
   }
 
   given = if rng.below(2) == 0 { listed.merged([5]) } else { Map() }

@@ -4,7 +4,7 @@ import ./best { best_assignment }
 
 fn catalog_of(groups: [List<Lot>]) -> Catalog {
   var listed = Catalog.new()
-  for lots in groups { listed.add(lots) }
+  for lots in groups { listed.add(lots, lots.size) }
   listed
 }
 

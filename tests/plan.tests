@@ -288,6 +288,29 @@ test "of two strangers that each make the named supplier needless, the better is
     == ["Cole: 1 bolt, 3 bolt by screw, 1 board", "0 short, 1 set, sure"]
 }
 
+// Adds shops that only have these parts, until 200 groups can help and have 10,000 useful rows. The
+// other rows and groups that it adds don't count toward that.
+fn just_modest(rows: [Row], parts: Str) -> List<Row> {
+  shop_count = 200 - Set.of(rows.map(listed => listed.supplier)).size
+  rows
+    + List.filled_by(10_000 - rows.size, at => row("More {at % shop_count}", parts))
+    + [row("More 0", "glue"), row("More 0", "bolt", 0), row("Gluey", "glue")]
+    + [row("Leaden", "bolt"), row("Leaden", "lead")]
+}
+
+test "the real parts are kept on the largest modest list, with four names" {
+  checklist = Checklist {
+    ..bolts_and_board(),
+    forbidden: [is_part(_, "lead")],
+    allows_reuse: each(false, true),
+  }
+
+  usual = ["Ash", "Bay", "Cay"].map(name => row(name, "screw"))
+  rows = just_modest(usual + home_and_acme() + [row("Birch", "board")], "screw board")
+  expect describe(rows, checklist, ["Home", "Ash", "Bay", "Cay", "Gluey", "Leaden"])
+    == ["Home: 4 bolt", "Birch: 1 board", "0 short, 1 set, sure"]
+}
+
 test "a named supplier that has something forbidden in stock is no help" {
   checklist = Checklist { ..kit(), forbidden: [is_part(_, "lead")] }
   expect describe(rows_with_dale() + [row("Birch", "lead")], checklist, ["Acme", "Birch"])
