@@ -324,3 +324,32 @@ test "bad input is refused, even if the named suppliers are enough" {
   huge = row("Elm", "bolt", Int.max_value())
   expect plan(rows_with_dale() + [huge], kit(), ["Dale"]) fails :too_many_units
 }
+
+fn shops(name: Str, count: Int, parts: Str, stock: Int = 1) -> List<Row> {
+  List.filled_by(count, at => row("{name} {at}", parts, stock))
+}
+
+fn four_bolts() -> Checklist<Row> { needing(bolts_and_board().requirements[..1]) }
+
+test "past the limit, shops with bolts replace earlier ones with screws" {
+  expect describe(shops("Screws", 4, "screw") + shops("Bolts", 9, "bolt"), four_bolts())
+    == List.filled_by(4, at => "Bolts {at}: 1 bolt") + ["0 short, 1 set, sure"]
+  expect describe(shops("Screws", 2, "screw", 2) + shops("Bolts", 99, "bolt", 2), four_bolts())
+    == ["Bolts 0: 2 bolt", "Bolts 1: 2 bolt", "0 short, 1 set, sure"]
+}
+
+test "past the limit, a supplier is only swapped for one that keeps the plan enough" {
+  rows = one_of_each("Ash", "screw a")
+    + one_of_each("Bay", "screw b")
+    + one_of_each("Cay", "screw c")
+    + one_of_each("Dun", "screw d")
+    + one_of_each("Elm", "bolt a")
+    + shops("Bolts", 9, "bolt")
+  expect describe(rows, needing(four_bolts().requirements + a_to_f().requirements[..4])) == [
+    "Bay: 1 bolt by screw, 1 b",
+    "Cay: 1 bolt by screw, 1 c",
+    "Dun: 1 bolt by screw, 1 d",
+    "Elm: 1 bolt, 1 a",
+    "0 short, 1 set, sure",
+  ]
+}
