@@ -437,6 +437,25 @@ fn Case.fewest_substitutes_beside(self, added: [Int], shortfall: Int) -> Int? {
     .min()
 }
 
+fn without(groups: [Int], left_out: Int) -> List<Int> { groups.filter(group => group != left_out) }
+
+fn Case.has_needless(self, groups: [Int], shortfall: Int) -> Bool {
+  groups.any(left_out => @together(without(groups, left_out)).0 <= shortfall)
+}
+
+// Lists what these groups could become, with fewer substitutes, by swapping an added group for an
+// unnamed one. The result has to be enough, and have no needless group.
+fn Case.saving_swaps(self, groups: [Int], shortfall: Int) -> List<List<Int>> {
+  substitutes = @together(groups).1
+  outside = @unnamed(@helpers()).filter(group => not groups.has(group))
+  @unnamed(groups)
+    .flat_map(left_out => outside.map(group => without(groups, left_out) + [group]))
+    .filter(swapped => {
+      (unfilled, needed) = @together(swapped)
+      unfilled == shortfall and needed < substitutes and not @has_needless(swapped, shortfall)
+    })
+}
+
 fn Case.greedy_size(self, shortfall: Int) -> Int {
   var groups = @named_helpers()
   while @together(groups).0 > shortfall {
@@ -452,16 +471,19 @@ fn Case.expect_plan(self) {
   helpers = @helpers()
   expect keys == helpers.filter(group => keys.has(group))
   expect plan.shortfall == @together(helpers).0
-  expect keys.all(left_out => @together(keys.filter(key => key != left_out)).0 > plan.shortfall)
+  expect not @has_needless(keys, plan.shortfall)
   (usual, added, others) = (@named_helpers(), @unnamed(keys), @unnamed(helpers))
   expect added.size <= @greedy_size(plan.shortfall)
+  expect added.all(left_out => @together(usual + without(added, left_out)).0 > plan.shortfall)
 
   n = others.size
   promised = if n <= 12 { n } else if n <= 40 { 3 } else if n <= 100 { 2 } else { 1 }
   if @best_choice(plan.shortfall, promised) is some(best) {
     expect added == best and plan.is_sure
-  } else if plan.is_sure {
-    expect choices(others, added.size - 1).all(fewer => @together(usual + fewer).0 > plan.shortfall)
+  } else {
+    expect not plan.is_sure
+      or choices(others, added.size - 1).all(fewer => @together(usual + fewer).0 > plan.shortfall)
+    if added.size <= 12 { expect @saving_swaps(keys, plan.shortfall) == [] }
   }
 
   if usual.size <= 12 {
@@ -536,6 +558,38 @@ test "beside up to four named groups, no other choice would order fewer substitu
   var rng = random.new(seed)
   for _ in 0..3 {
     random_order_case(edit rng, 1 + rng.below(4), 2 + rng.below(7)).expect_plan()
+  }
+}
+
+test "past the limit, no swap would save a substitute" (seed: u64) {
+  var rng = random.new(seed)
+  var case = random_order_case(edit rng, [0, 2, 4, 7][rng.below(4)], [13, 41][rng.below(2)])
+  for edit line in case.checklist.requirements { line.count += 2 + rng.below(8) }
+  case.expect_plan()
+}
+
+test "past the limit, no swap would save one beside many named groups either" (seed: u64) {
+  var rng = random.new(seed)
+  var case = random_order_case(edit rng, 13 + rng.below(8), 13)
+  for edit line in case.checklist.requirements { line.count += 20 }
+  case.expect_plan()
+}
+
+test "a plan adds no more groups than if substitutes were as good as the real parts" (seed: u64) {
+  var rng = random.new(seed)
+  for _ in 0..10 {
+    var case = random_order_case(edit rng, rng.below(8), rng.below(120))
+    for edit line in case.checklist.requirements { line.count *= 1 + rng.below(3) }
+    saving = case.plan().groups.map(group => group.key)
+    case.checklist.requirements = case.checklist.requirements.map(line => Requirement<Item> {
+      name: line.name,
+      test: accepts(line, _),
+      count: line.count,
+    })
+
+    careless = case.plan()
+    expect case.unnamed(saving).size <= case.unnamed(careless.groups.map(group => group.key)).size
+    expect not case.has_needless(saving, careless.shortfall)
   }
 }
 
