@@ -42,7 +42,10 @@ None.
     limit on the best plan, then no other choice that's enough, has no needless group and adds as
     few would order fewer substitutes. A list is modest if at most 200 groups can help, with at most
     10,000 rows between them that some requirement accepts.
-22. Saving substitutes never costs me a further added group, or puts a needless one in my plan.
+22. Past that limit, if the list is modest and the plan adds at most 12 groups, no swap saves me a
+    substitute. A swap replaces one added group by one unnamed group from outside the plan, and
+    counts only if the result is enough and has no needless group.
+23. Saving substitutes never costs me a further added group, or puts a needless one in my plan.
 
 ## Other rules that a user would notice
 - A group exists only if some item has its key, so an empty list gives an empty report.
@@ -56,6 +59,8 @@ None.
   row that makes it so.
 - The memory that reuse takes, which README.md gives, is acceptable.
 - Of the named groups, a plan aims for the fewest substitutes, and not for the fewest groups.
+- If a swap lets the named groups do without an added one, that one is left out, even if the plan
+  then orders more substitutes.
 - A named group isn't drawn on before an added one in the same plan, since they're placed as one.
 - A row that's out of stock, or that only a requirement with a count of 0 accepts, doesn't count
   toward the 10,000 of a modest list.

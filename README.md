@@ -152,6 +152,12 @@ Otherwise you may get another, and `is_sure` only speaks of its number of groups
 them than you'd get by repeatedly adding the group that fills the most further places, taking the
 earliest on a tie. The same input always gives the same plan.
 
+Such a plan still avoids substitutes, if the list is modest and the plan has at most 12 groups, not
+counting any that you name. Then no *swap* would save one. A swap replaces one of those groups by an
+unnamed one from outside the plan, and only counts if the result is enough and has no needless
+group. Changing several at once might still save some. A larger list or plan gets no swaps, so it
+may have substitutes while the real parts are in stock.
+
 `plan_groups` fails wherever `check_groups` does, with the same error. It also fails with
 `:too_many_units` if all the groups that can help have too large a total for one group.
 
@@ -256,9 +262,11 @@ the tests. To have the claims proved for your own types, put a claim on your fun
   keys first appear, and no placement has a count of 0. Those are compared with a model that tries
   every assignment, as are the properties above.
 - A plan has no needless group, and is never wrongly sure. Within the limit it's the best plan, and
-  past it, it's no larger than adding one group at a time would make it. It lists its groups in
-  order, and uses the fewest substitutes that those groups allow. All that is compared with a model
-  that tries every choice of groups, as far as the limit goes.
+  past it, it's no larger than adding one group at a time would make it, and no swap that's promised
+  saves a substitute. It lists its groups in order, and uses the fewest substitutes that those
+  groups allow. All that is compared with a model that tries every swap, and every choice of groups
+  as far as the limit goes.
+- Saving substitutes never makes a plan add a further group.
 - A plan adds no group if the named ones are enough. Which groups it adds, and which named ones it
   keeps, are compared with the same model. With up to four names, it counts the substitutes that are
   really ordered, beside every set of named groups. The order of the names, repeats and unknown keys change

@@ -50,7 +50,14 @@ pub fn choose_groups(catalog: Catalog, needs: [Count], named: Set<Int> = Set()) 
   largest = largest_tried(chooser.others.size)
   (added, shortfall) = chooser.choose_fewest(largest)
   var lineup = Lineup { added, kept: chooser.choose_needed(added), shortfall }
-  if is_modest(catalog) and added.size <= largest { chooser.rank_by_what_is_ordered(edit lineup) }
+  if is_modest(catalog) {
+    if added.size <= largest {
+      chooser.rank_by_what_is_ordered(edit lineup)
+    } else {
+      chooser.swap_while_it_saves(edit lineup)
+    }
+  }
+
   Choice { groups: lineup.groups().sorted(), is_sure: lineup.added.size <= largest + 1 }
 }
 

@@ -9,6 +9,9 @@ fn is_modest(catalog: Catalog) -> Bool {
 // Every set of this many named groups can be tried beside every choice.
 const most_named = 4
 
+// Every swap can be tried in a choice that adds this many groups.
+const most_added = 12
+
 // The added groups were ranked with the stock of every named one, though some of those may then be
 // needless. This ranks them by the substitutes that remain. No fewer added groups may be enough.
 fn Chooser.rank_by_what_is_ordered(self, edit lineup: Lineup) {
@@ -26,6 +29,42 @@ fn Chooser.rank_by_what_is_ordered(self, edit lineup: Lineup) {
 
   lineup.kept = @choose_needed(best.groups)
   lineup.added = best.groups
+}
+
+// Ends once no added group can be swapped for another to save a substitute. Each round before that
+// leaves fewer added groups, or as many with fewer substitutes.
+fn Chooser.swap_while_it_saves(self, edit lineup: Lineup) {
+  if lineup.added.size > most_added { return }
+  loop {
+    before = @substitutes(lineup.groups())
+    var substitutes = before
+    for at in 0..lineup.added.size {
+      if substitutes > 0 { substitutes = @swap(edit lineup, at, substitutes) }
+    }
+
+    if substitutes == before { return }
+
+    // Beside the new groups, other named ones may do better, or even do without an added one.
+    added = without_needless((copy @empty).plus(@usual), lineup.added, lineup.shortfall)
+    kept = @choose_needed(added)
+    if added.size < lineup.added.size or @substitutes(added + kept) < substitutes {
+      lineup = Lineup { ..lineup, added, kept }
+    }
+  }
+}
+
+// Makes the swap of one added group that saves the most, if any does. Returns how many substitutes
+// are left, of those that there were.
+fn Chooser.swap(self, edit lineup: Lineup, at: Int, substitutes: Count) -> Count {
+  group = lineup.added[at]
+  best = @best_beside(
+    lineup.groups().filter(other => other != group),
+    @others.filter(other => not lineup.added.has(other)),
+    Entry { groups: [group], substitutes, wins_ties: true },
+    lineup.shortfall,
+  )
+  lineup.added[at] = best.groups[0]
+  best.substitutes
 }
 
 fn Chooser.substitutes(self, groups: [Int]) -> Count {

@@ -338,6 +338,14 @@ test "past the limit, shops with bolts replace earlier ones with screws" {
     == ["Bolts 0: 2 bolt", "Bolts 1: 2 bolt", "0 short, 1 set, sure"]
 }
 
+test "12 shops are swapped on the largest modest list" {
+  rows = just_modest(shops("Screws", 12, "screw", 100) + shops("Bolts", 12, "bolt", 100), "screw")
+  bolts = Requirement { ..four_bolts().requirements[0], count: 1200 }
+  checklist = Checklist { ..needing([bolts]), forbidden: [is_part(_, "lead")] }
+  expect describe(rows, checklist)
+    == List.filled_by(12, at => "Bolts {at}: 100 bolt") + ["0 short, 1 set"]
+}
+
 test "past the limit, a supplier is only swapped for one that keeps the plan enough" {
   rows = one_of_each("Ash", "screw a")
     + one_of_each("Bay", "screw b")
@@ -350,6 +358,37 @@ test "past the limit, a supplier is only swapped for one that keeps the plan eno
     "Cay: 1 bolt by screw, 1 c",
     "Dun: 1 bolt by screw, 1 d",
     "Elm: 1 bolt, 1 a",
+    "0 short, 1 set, sure",
+  ]
+}
+
+// Asks for bolts, one nut for which a clip will do, and these other parts.
+fn bolts_and_nut(bolt_count: Int, others: [Requirement<Row>]) -> Checklist<Row> {
+  bolts = Requirement { ..four_bolts().requirements[0], count: bolt_count }
+  needing(others + [bolts, Requirement { ..need("nut"), substitutes: [is_part(_, "clip")] }])
+}
+
+test "after a swap, the named suppliers that now need the fewest substitutes are kept" {
+  rows = one_of_each("Home", "board bolt bolt")
+    + one_of_each("Inn", "board nut")
+    + ["motor", "screw", "clip"].flat_map(name => shops("Shop", 12, name))
+    + one_of_each("Elm", "motor bolt bolt bolt")
+  found = plan(rows, bolts_and_nut(3, [need("board"), need("motor", 4)]), ["Home", "Inn"])
+  expect found.groups.map(group => group.key) == ["Inn", "Shop 1", "Shop 2", "Shop 3", "Elm"]
+}
+
+// Big, Ash and Bay come first, and Home is needless. Elm then takes the place of Big.
+test "an added supplier is left out if a swap lets a named one do instead" {
+  rows = one_of_each("Big", "a b c screw")
+    + one_of_each("Ash", "e nut")
+    + one_of_each("Bay", "a b c d")
+    + one_of_each("Elm", "e bolt")
+    + [row("Home", "clip")]
+    + shops("Small", 100, "a")
+  expect describe(rows, bolts_and_nut(1, a_to_f().requirements[..5]), ["Home"]) == [
+    "Bay: 1 a, 1 b, 1 c, 1 d",
+    "Elm: 1 e, 1 bolt",
+    "Home: 1 nut by clip",
     "0 short, 1 set, sure",
   ]
 }
