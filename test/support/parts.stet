@@ -7,7 +7,7 @@ import tasks
 pub data Row { supplier: Int, parts: [Int; 3], stock: Int }
 pub data Order { rows: List<Row>, requirements: List<Requirement<Row>>, named: List<Int> = [] }
 pub data Timed { plan: Plan<Int>, time: Duration }
-data WrongAnswer { title: Text }
+pub data WrongAnswer { title: Text }
 data Stopped { title: Text, why: Text }
 
 pub const part_count = 300
