@@ -57,12 +57,16 @@ None.
 - Requirements may share a name. A lack or a placement tells them apart by index.
 - No quantity means "unlimited". Too large a total is refused, even if no requirement accepts the
   row that makes it so.
-- The memory that reuse takes, which README.md gives, is acceptable.
+- The memory that reuse takes, and that a report on many small groups takes, is acceptable.
+  README.md gives both.
 - Of the named groups, a plan aims for the fewest substitutes, and not for the fewest groups.
 - If a swap lets the named groups do without an added one, that one is left out, even if the plan
   then orders more substitutes.
 - A named group isn't drawn on before an added one in the same plan, since they're placed as one.
 - A row that's out of stock, or that only a requirement with a count of 0 accepts, doesn't count
   toward the 10,000 of a modest list.
-- The slow kind of plan that README.md describes is acceptable, and so is "not sure" past its limit.
+- The slow kind of plan that README.md describes is acceptable, as is its time for very uneven
+  counts, and so is "not sure" past its limit.
+- A part that's rare or out of stock, or the order of the sellers, may at most triple a plan's time,
+  plus two seconds.
 - Too large a total for a plan has the same error, in the same words, as for one group.

@@ -85,6 +85,10 @@ tests are rearranged together, so if few are alike, it can take five seconds and
 quantities cost little extra. With reuse, allow about 130 bytes for each item and each requirement
 that accepts it, which is 2.6 GB if all 20 accept all the items.
 
+Many small groups take far more memory than one large one, since each near miss lists all that it
+lacks, at about 90 bytes for each requirement. Checking 100,000 sellers of two rows each against 300
+requirements took 2.6 GB.
+
 ## Plans
 
 `plan_groups` takes the same arguments, and picks a few groups that together fill as much as can be
@@ -167,6 +171,10 @@ row passes a different set of tests, and a hundred or so requirements accept eac
 half a minute and 2 GB. If such a plan also needs 50 or more of those suppliers and nearly all of
 their stock, it takes minutes and up to 3.5 GB, as checking their rows as one group would.
 
+Very uneven counts are slow too. A plan that needed all of 500 suppliers for them has taken 34
+seconds, and as much as 80 with 460 of the suppliers named. A part that's rare or out of stock costs
+little extra, and so does a list of sellers that's sorted by stock.
+
 ### Starting from groups that you name
 
 If some suppliers deliver to you anyway, pass their keys as `named`. The plan turns to them first,
@@ -206,6 +214,10 @@ At the sizes above, a plan with named groups usually takes one to ten seconds to
 an input within the limit, and trying every choice may then take seconds where it took a fraction of
 one. The slow kind of input is still slow: adding the best one of 301 suppliers to 199 named ones
 took about a minute and 4 GB.
+
+Saving substitutes on a modest list usually takes under a second. With 10,000 rows, and four named
+groups that others can make needless, it can take 5 to 20 seconds, or about a minute if dozens of
+requirements accept each row.
 
 ## What's proved, checked and tested
 
