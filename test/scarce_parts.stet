@@ -4,7 +4,7 @@ import fullset { Lack }
 import random
 import ./support/parts { Order, draw_rows, keys, need, numbers, part_count, rare, row_of }
 
-fn check_one_more_part(supplier_count: Int, seller_count: Int, count: Int) {
+pub fn check_one_more_part(supplier_count: Int, seller_count: Int, count: Int) {
   title = "{supplier_count} suppliers and {seller_count} sellers"
   var order = Order {
     rows: draw_rows(numbers(0, supplier_count), 2000)
@@ -38,8 +38,9 @@ table Stockists.has_part(self, sellers_after: Int) -> Bool {
 
 // Draws an order that 40 suppliers could fill. A seller may have more than the last of them is
 // needed for, and the suppliers may be named.
-fn check_drawn_order(seed: u64, stockists: Stockists) {
-  var rng = random.new(seed)
+pub fn check_drawn_order(seed: Size) {
+  var rng = random.new(u64(seed))
+  stockists = Stockists.all[seed % Stockists.all.size]
   (supplier_count, seller_count) = (40, 40_000)
   count = 201 + rng.below(6)
   var order = Order {
@@ -65,6 +66,5 @@ fn check_drawn_order(seed: u64, stockists: Stockists) {
 
 fn main() {
   check_one_more_part(200, 20_000, 1000)
-  check_one_more_part(100, 100_000, 600)
-  for seed in 0..16 { check_drawn_order(u64(seed), Stockists.all[seed % 4]) }
+  for seed in 0..8 { check_drawn_order(seed) }
 }

@@ -30,7 +30,7 @@ fn sellers_with(stocks: [Int]) -> List<Row> {
 
 fn added(plan: Plan<Int>) -> List<Int> { keys(plan).filter(key => key >= 1000) }
 
-fn check_one_of_2000(supplier_count: Int) {
+pub fn check_one_of_2000(supplier_count: Int) {
   title = "1 of 2,000 sellers beside {supplier_count} suppliers"
   rising = numbers(1, 2000)
   var shuffled = copy rising, rng = random.new(1)
@@ -72,7 +72,6 @@ fn check_every_order(size: Int, seller_count: Int, has_ties: Bool) {
 
 fn main() {
   check_one_of_2000(50)
-  check_one_of_2000(200)
   for (size, seller_count) in [(1, 20_000), (2, 100), (3, 40)] {
     for has_ties in [false, true] { check_every_order(size, seller_count, has_ties) }
   }
