@@ -67,6 +67,4 @@ None.
   toward the 10,000 of a modest list.
 - The slow kind of plan that README.md describes is acceptable, as is its time for very uneven
   counts, and so is "not sure" past its limit.
-- A part that's rare or out of stock, or the order of the sellers, may at most triple a plan's time,
-  plus two seconds.
 - Too large a total for a plan has the same error, in the same words, as for one group.

@@ -136,7 +136,7 @@ A group *can help* if it holds nothing forbidden, and has an item in stock that 
 with places accepts. A plan only uses such groups. Its groups are always *enough*: they fill as many
 places as all that can help would. And without any one of them, the rest would fill fewer. The order
 of your items never changes what a plan lacks. A list is *modest* if at most 200 groups can help,
-and they have at most 10,000 such items between them.
+and at most 10,000 of their items are in stock and accepted by a requirement with places.
 
 | You get | What it holds |
 |-|-|
@@ -278,11 +278,11 @@ the tests. To have the claims proved for your own types, put a claim on your fun
   saves a substitute. It lists its groups in order, and uses the fewest substitutes that those
   groups allow. All that is compared with a model that tries every swap, and every choice of groups
   as far as the limit goes.
-- Saving substitutes never makes a plan add a further group.
+- A plan adds no more groups than it would if substitutes were as good as the real parts.
 - A plan adds no group if the named ones are enough. Which groups it adds, and which named ones it
   keeps, are compared with the same model. With up to four names, it counts the substitutes that are
-  really ordered, beside every set of named groups. The order of the names, repeats and unknown keys change
-  nothing.
+  really ordered, beside every set of named groups. The order of the names, repeats and unknown keys
+  change nothing.
 - Of several faults in an input, a plan reports the one that checking does.
 - The large plans in test/ each take less than a minute. On some of them, a further part that's rare
   or out of stock, or another order of the sellers, at most triples the time, plus two seconds.

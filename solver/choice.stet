@@ -32,7 +32,7 @@ type Chooser {
 }
 
 // The unnamed groups of a choice, and the named ones. Together they leave this shortfall.
-type Lineup { added: List<Int>, kept: List<Int> = [], shortfall: Count }
+type Lineup { added: List<Int>, kept: List<Int>, shortfall: Count }
 
 // Adds as few other groups as it can to the named ones, and then keeps just the named ones that are
 // needed. The needs have to add up to an Int, and so do the catalog's quantities.

@@ -13,7 +13,8 @@ const most_named = 4
 const most_added = 12
 
 // The added groups were ranked with the stock of every named one, though some of those may then be
-// needless. This ranks them by the substitutes that remain. No fewer added groups may be enough.
+// needless. This ranks them by the substitutes that remain. The lineup's added groups have to be
+// the first in that ranking.
 fn Chooser.rank_by_what_is_ordered(self, edit lineup: Lineup) {
   if @usual.size > most_named or lineup.added.is_empty() or lineup.kept == @usual { return }
 
