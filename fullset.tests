@@ -98,6 +98,24 @@ test "rows of stock add up, however large they are" {
     == [(0, 3), (1, 1), (2, 1)]
 }
 
+test "requirements that share a name are told apart by their indexes" {
+  checklist = Checklist { requirements: [parts("bolt", 2), parts("bolt", 3)], quantity: stock_of }
+  report = check_suppliers([row("Acme", "bolt", 4)], checklist)
+  expect report.qualifying.is_empty()
+  expect report.near_misses == [
+    NearMiss {
+      key: "Acme",
+      shortfall: 1,
+      lacks: [Lack { requirement: 1, name: "bolt", count: 1 }],
+      placements: [
+        Placement { item: 0, requirement: 0, count: 2 },
+        Placement { item: 0, requirement: 1, count: 2 },
+      ],
+      forbidden: [],
+    },
+  ]
+}
+
 test "a supplier with nothing in stock lacks everything" {
   expect check_suppliers([row("a", "bolt", 0)], shelf_kit()).near_misses[0].shortfall == 5
 }
@@ -125,6 +143,21 @@ test "a forbidden item fills no place, and breaks a tie between near misses" {
   people = [person("a", "weld"), person("a", "drive banned"), person("b", "weld")]
   misses = check_crews(people, checklist).near_misses
   expect misses.map(miss => "{miss.key}{miss.shortfall}") == ["b1", "a1"]
+}
+
+test "near misses are ranked by their forbidden rows, whatever the quantities" {
+  checklist = Checklist {
+    requirements: [parts("bolt", 4)],
+    forbidden: [is_part(_, "lead")],
+    quantity: stock_of,
+  }
+
+  birch = [row("Birch", "bolt", 4), row("Birch", "lead", 1), row("Birch", "lead", 1)]
+  report = check_suppliers(birch + [row("Acme", "bolt", 4), row("Acme", "lead", 50)], checklist)
+  expect report.qualifying.is_empty()
+  expect report.near_misses.map(miss => "{miss.key} {miss.forbidden}")
+    == ["Acme [4]", "Birch [1, 2]"]
+  expect report.near_misses.all(miss => miss.shortfall == 0 and miss.lacks.is_empty())
 }
 
 fn bolts_or_screws(count: Int) -> Requirement<Row> {

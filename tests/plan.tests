@@ -392,3 +392,44 @@ test "an added supplier is left out if a swap lets a named one do instead" {
     "0 short, 1 set, sure",
   ]
 }
+
+test "a named supplier isn't drawn on before an added one" {
+  rows = [
+    row("Acme", "bolt", 4),
+    row("Acme", "board"),
+    row("Home", "bolt", 4),
+    row("Home", "motor"),
+  ]
+  expect describe(rows, needing([need("bolt", 4), need("board"), need("motor")]), ["Home"])
+    == ["Acme: 4 bolt, 1 board", "Home: 1 motor", "0 short, 1 set, sure"]
+}
+
+test "with a fifth name, added suppliers are ranked as if every named one stayed" {
+  rows = ["Ash", "Bay", "Cay", "Dun"].map(name => row(name, "screw"))
+    + home_and_acme()
+    + [row("Birch", "board")]
+  expect describe(rows, bolts_and_board(), ["Ash", "Bay", "Cay", "Home"])
+    == ["Home: 4 bolt", "Birch: 1 board", "0 short, 1 set, sure"]
+  expect describe(rows, bolts_and_board(), ["Ash", "Bay", "Cay", "Home", "Dun"])
+    == ["Acme: 4 bolt by screw, 1 board", "0 short, 1 set, sure"]
+}
+
+test "shops are swapped if 200 can help, and not if 201 can" {
+  expect describe(shops("Screws", 4, "screw") + shops("Bolts", 196, "bolt"), four_bolts())
+    == List.filled_by(4, at => "Bolts {at}: 1 bolt") + ["0 short, 1 set"]
+  expect describe(shops("Screws", 4, "screw") + shops("Bolts", 197, "bolt"), four_bolts())
+    == List.filled_by(4, at => "Screws {at}: 1 bolt by screw") + ["0 short, 1 set"]
+}
+
+test "of 12 named suppliers, four with bolts are kept, though one with screws would do" {
+  letters = ["a", "b", "c", "d"]
+  rows = [row("Big", "screw", 4)]
+    + one_of_each("Big", "a b c d")
+    + letters.flat_map(letter => one_of_each("Shop {letter}", "bolt {letter}"))
+    + shops("Screws", 7, "screw")
+  checklist = needing(four_bolts().requirements + letters.map(letter => need(letter)))
+  expect describe(rows, checklist, rows.map(listed => listed.supplier))
+    == letters.map(letter => "Shop {letter}: 1 bolt, 1 {letter}") + ["0 short, 1 set, sure"]
+  expect describe(rows, checklist)
+    == ["Big: 4 bolt by screw, 1 a, 1 b, 1 c, 1 d", "0 short, 1 set, sure"]
+}
