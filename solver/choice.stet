@@ -1,171 +1,116 @@
 // Chooses a few of a catalog's groups that are enough, which means that they fill as many places as
-// all of them would.
+// all of them would. It goes in this order:
+//
+// 1. It adds as few unnamed groups as it can to all the named ones.
+// 2. It leaves out the named groups that are then needless, keeping those that need the fewest
+//    substitutes.
+// 3. On a modest list, it looks for added groups that save substitutes, and repeats step 2 beside
+//    those. If step 1 tried every choice of their size, it ranks those choices again, by what the
+//    plan would really order. If not, it swaps one added group at a time.
 
 part choice_modest
 
 import ./assignment { Count }
 import ./catalog { Catalog }
 import ./contest { Contest, Entry, choices }
+import ./draft { Draft, without_needless }
 import ./pool { Pool }
 import ./search
 import ./tally { Tally }
 
-// The groups are in rising order. `is_sure` says that no fewer unnamed ones would be enough.
-pub data Choice { groups: List<Int>, is_sure: Bool }
-
-// Every choice of up to this size is tried. For more groups, there'd be too many choices.
-table largest_tried(group_count: Int) -> Int {
+// These are all the limits on a plan, and README.md gives them to callers.
+//
+// Steps 1 and 2 try every choice of up to this size. For more, there'd be too many choices.
+table largest_tried(candidate_count: Int) -> Int {
   0..=12   => 12
   13..=40  => 3
   41..=100 => 2
   else     => 1
 }
 
+// A list is modest if it has no more groups and rows than this.
+const most_modest_groups = 200
+const most_modest_rows = 10_000
+
+// Ranking tries every set of the named groups beside every choice.
+const most_named_for_ranking = 4
+
+// Swapping tries every unnamed group in the place of every added one.
+const most_added_for_swapping = 12
+
+// The groups are in rising order. `is_sure` says that no fewer unnamed ones would be enough.
+pub data Choice { groups: List<Int>, is_sure: Bool }
+
 type Chooser {
   catalog: read Catalog,
   needs: [Count],
   // A tally of no groups.
   empty: Tally,
-  // The named groups and the rest, each in rising order.
-  usual: List<Int>,
-  others: List<Int>,
+  // Each of these is in rising order.
+  named: List<Int>,
+  unnamed: List<Int>,
 }
 
-// The unnamed groups of a choice, and the named ones. Together they leave this shortfall.
-type Lineup { added: List<Int>, kept: List<Int>, shortfall: Count }
+// The groups that are in the plan so far. Together they leave this shortfall.
+type Lineup { added: List<Int>, named: List<Int>, shortfall: Count }
 
-// Adds as few other groups as it can to the named ones, and then keeps just the named ones that are
-// needed. The needs have to add up to an Int, and so do the catalog's quantities.
+fn Lineup.groups(self) -> List<Int> { @added + @named }
+
+// The needs have to add up to an Int, and so do the catalog's quantities.
 pub fn choose_groups(catalog: Catalog, needs: [Count], named: Set<Int> = Set()) -> Choice {
   chooser = Chooser {
     catalog,
     needs,
     empty: Tally.new(catalog, needs),
-    usual: named.keys().sorted(),
-    others: List
+    named: named.keys().sorted(),
+    unnamed: List
       .filled_by(catalog.offers.size, group => group)
       .filter(group => not named.has(group)),
   }
 
-  largest = largest_tried(chooser.others.size)
-  (added, shortfall) = chooser.choose_fewest(largest)
-  var lineup = Lineup { added, kept: chooser.choose_needed(added), shortfall }
+  largest = largest_tried(chooser.unnamed.size)
+  (added, shortfall) = chooser.choose_added(largest)
+  var lineup = Lineup { added, named: chooser.choose_named(added), shortfall }
   if is_modest(catalog) {
     if added.size <= largest {
-      chooser.rank_by_what_is_ordered(edit lineup)
-    } else {
+      if named.size <= most_named_for_ranking { chooser.rank_by_what_is_ordered(edit lineup) }
+    } else if added.size <= most_added_for_swapping {
       chooser.swap_while_it_saves(edit lineup)
     }
   }
 
-  Choice { groups: lineup.groups().sorted(), is_sure: lineup.added.size <= largest + 1 }
+  // Step 1 takes the first size that's enough. So if it tried every choice with one added group
+  // fewer than the plan has, none of those is enough, and nor is any smaller one.
+  is_sure = lineup.added.size - 1 <= largest
+  Choice { groups: lineup.groups().sorted(), is_sure }
 }
 
-fn Lineup.groups(self) -> List<Int> { @added + @kept }
+fn is_modest(catalog: Catalog) -> Bool {
+  catalog.offers.size <= most_modest_groups and catalog.row_count <= most_modest_rows
+}
 
-// Returns a pool of candidates to add to the given groups, and a tally of those.
+// This is step 1. It returns the groups to add to all the named ones, and their shortfall.
+fn Chooser.choose_added(self, largest: Int) -> (List<Int>, Count) {
+  (pool, start) = @pool(@unnamed, given: @named)
+  quick = Draft.new(pool, start)
+  shortfall = quick.shortfall
+  (quick.with_fewest_groups(largest), shortfall)
+}
+
+// This is step 2. A named group costs no delivery, so it's their substitutes that matter, and not
+// their number. Each added group has to be needed beside all of them, and so is still needed beside
+// fewer.
+fn Chooser.choose_named(self, added: [Int]) -> List<Int> {
+  if @named.is_empty() { return [] }
+  (pool, start) = @pool(@named, given: added)
+  Draft.new(pool, start).with_fewest_substitutes(largest_tried(@named.size))
+}
+
+// Returns a pool of candidates, and a tally of the groups that are given. Those are in the plan
+// whichever candidates are chosen, and may be named or added.
 fn Chooser.pool(self, candidates: [Int], given: [Int]) -> (Pool, Tally) {
   (
     Pool { catalog: @catalog, needs: @needs, groups: candidates, given: @catalog.merged(given) },
     (copy @empty).plus(given),
   )
-}
-
-// Returns the groups to add to all the named ones, and their shortfall.
-fn Chooser.choose_fewest(self, largest: Int) -> (List<Int>, Count) {
-  (pool, start) = @pool(@others, given: @usual)
-  (groups, shortfall) = choose_quickly(start, pool.groups)
-  var contest = Contest.new(pool, start, shortfall)
-  for size in 1..=min(largest, groups.size) {
-    // No smaller choice is enough, so no group can be needless.
-    contest.try_size(size, _ => true)
-    if contest.leader is some(best) { return (best.groups, shortfall) }
-  }
-
-  (groups, shortfall)
-}
-
-// Chooses among the named groups, which cost no delivery. So long as none is needless, it's their
-// substitutes that matter, and not their number. Each added group has to be needed beside all of
-// them, and so is still needed beside fewer.
-fn Chooser.choose_needed(self, added: [Int]) -> List<Int> {
-  if @usual.is_empty() { return [] }
-  (pool, start) = @pool(@usual, given: added)
-  (groups, shortfall) = choose_quickly(start, pool.groups)
-
-  // If none of them is needed, or all are, there's no other choice.
-  if groups.is_empty() or groups.size == pool.groups.size { return groups }
-  var contest = Contest.new(pool, start, shortfall)
-  contest.enter(groups, wins_ties: true)
-  if contest.is_won() { return groups }
-
-  // The best choice may be too large to be tried, so this one starts from the parts that suit.
-  suited_first = Set.of(pool.best_suited() + groups).keys()
-  contest.enter(without_needless(start, suited_first, shortfall), wins_ties: true)
-  for size in 1..=min(largest_tried(pool.groups.size), pool.groups.size) {
-    if contest.is_won() { break }
-    contest.try_size(size, tried => not has_needless(start, tried, shortfall))
-  }
-
-  contest.leader?.groups else panic("a choice was entered")
-}
-
-fn has_needless(others: Tally, groups: [Int], shortfall: Count) -> Bool {
-  groups.any(left_out => {
-    (copy others).plus(groups.filter(group => group != left_out)).shortfall == shortfall
-  })
-}
-
-// Returns some of the candidates that are enough, of which none is needless, and their shortfall.
-fn choose_quickly(start: Tally, candidates: [Int]) -> (List<Int>, Count) {
-  (greedy, shortfall) = choose_greedily(start, candidates)
-  (without_needless(start, greedy, shortfall).sorted(), shortfall)
-}
-
-// The most further places that a group could fill when it was last looked at.
-type Gain { group: Int, places: Count }
-
-fn is_better(a: Gain, b: Gain) -> Bool { (-a.places, a.group) < (-b.places, b.group) }
-
-// Keeps adding the group that fills the most further places, or the earliest of those, until none
-// fills any. Returns those groups and their shortfall.
-//
-// A group's gain never grows as others are added, so it's only tried again while its last gain
-// would win. A trial copies the tally, so it comes only once a cheaper estimate would win too.
-fn choose_greedily(take tally: Tally, candidates: [Int]) -> (List<Int>, Count) {
-  untried = candidates.map(group => Gain { group, places: tally.shortfall })
-  var queue = Heap.of(untried, is_better), groups = List<Int>()
-  while tally.shortfall > 0 and queue.pop(is_better) is some(last) {
-    group = last.group
-    estimate = min(last.places, tally.most_gain([group]))
-    if not stays_ahead(Gain { group, places: estimate }, edit queue) { continue }
-    trial = tally.trial([group])
-    if stays_ahead(Gain { group, places: tally.shortfall - trial.shortfall }, edit queue) {
-      groups.push(group)
-      tally = trial
-    }
-  }
-
-  (groups, tally.shortfall)
-}
-
-// Returns whether a gain beats all those in the queue. If not, it's queued, unless it's 0.
-fn stays_ahead(gain: Gain, edit queue: Heap<Gain>) -> Bool {
-  if gain.places == 0 { return false }
-  is_behind = queue.peek() is some(rival) and is_better(rival, gain)
-  if is_behind { queue.push(gain, is_better) }
-  not is_behind
-}
-
-// Returns some of the groups that bring `others` down to this shortfall, as all of them do, and of
-// which none could be left out. It works by halves, so that a group isn't added anew for each of
-// the others that's left out (Junker's QuickXplain). The earlier groups are preferred.
-fn without_needless(others: Tally, groups: [Int], shortfall: Count) -> List<Int> {
-  decreases groups.size
-
-  if others.shortfall == shortfall { return [] }
-  if groups.size <= 1 { return copy groups }
-  half = groups.size / 2
-  later = without_needless((copy others).plus(groups[..half]), groups[half..], shortfall)
-  without_needless((copy others).plus(later), groups[..half], shortfall) + later
 }

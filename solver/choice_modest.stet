@@ -1,41 +1,30 @@
-// Saves substitutes in a choice that's been made, in ways that would take too long on a large list.
+// Holds step 3, which saves substitutes in ways that would take too long on a large list.
 
 part of choice
-
-fn is_modest(catalog: Catalog) -> Bool {
-  catalog.offers.size <= 200 and catalog.row_count <= 10_000
-}
-
-// Every set of this many named groups can be tried beside every choice.
-const most_named = 4
-
-// Every swap can be tried in a choice that adds this many groups.
-const most_added = 12
 
 // The added groups were ranked with the stock of every named one, though some of those may then be
 // needless. This ranks them by the substitutes that remain. The lineup's added groups have to be
 // the first in that ranking.
 fn Chooser.rank_by_what_is_ordered(self, edit lineup: Lineup) {
-  if @usual.size > most_named or lineup.added.is_empty() or lineup.kept == @usual { return }
+  if lineup.added.is_empty() or lineup.named == @named { return }
 
   // Leaving out a named group never saves a substitute. So if that cost none here, this choice has
   // kept its lead.
   var best = Entry { groups: lineup.added, substitutes: @substitutes(lineup.groups()) }
-  if best.substitutes == @substitutes(@usual + lineup.added) { return }
-  for count in reverse 0..=@usual.size {
-    for kept in choices(@usual, count) {
-      best = @best_beside(kept, @others, best, lineup.shortfall)
+  if best.substitutes == @substitutes(@named + lineup.added) { return }
+  for count in reverse 0..=@named.size {
+    for named in choices(@named, count) {
+      best = @best_beside(named, @unnamed, best, lineup.shortfall)
     }
   }
 
-  lineup.kept = @choose_needed(best.groups)
+  lineup.named = @choose_named(best.groups)
   lineup.added = best.groups
 }
 
 // Ends once no added group can be swapped for another to save a substitute. Each round before that
 // leaves fewer added groups, or as many with fewer substitutes.
 fn Chooser.swap_while_it_saves(self, edit lineup: Lineup) {
-  if lineup.added.size > most_added { return }
   loop {
     before = @substitutes(lineup.groups())
     var substitutes = before
@@ -46,10 +35,10 @@ fn Chooser.swap_while_it_saves(self, edit lineup: Lineup) {
     if substitutes == before { return }
 
     // Beside the new groups, other named ones may do better, or even do without an added one.
-    added = without_needless((copy @empty).plus(@usual), lineup.added, lineup.shortfall)
-    kept = @choose_needed(added)
-    if added.size < lineup.added.size or @substitutes(added + kept) < substitutes {
-      lineup = Lineup { ..lineup, added, kept }
+    added = without_needless((copy @empty).plus(@named), lineup.added, lineup.shortfall)
+    named = @choose_named(added)
+    if added.size < lineup.added.size or @substitutes(added + named) < substitutes {
+      lineup = Lineup { ..lineup, added, named }
     }
   }
 }
@@ -58,9 +47,11 @@ fn Chooser.swap_while_it_saves(self, edit lineup: Lineup) {
 // are left, of those that there were.
 fn Chooser.swap(self, edit lineup: Lineup, at: Int, substitutes: Count) -> Count {
   group = lineup.added[at]
+
+  // The group wins ties, since a swap has to save something, or the swaps might never end.
   best = @best_beside(
     lineup.groups().filter(other => other != group),
-    @others.filter(other => not lineup.added.has(other)),
+    @unnamed.filter(other => not lineup.added.has(other)),
     Entry { groups: [group], substitutes, wins_ties: true },
     lineup.shortfall,
   )

@@ -35,6 +35,19 @@ pub fn Contest.new(
   Contest { pool, start, shortfall, leader }
 }
 
+// Tries each size up to the largest, smallest first, and stops once the leader is final.
+pub fn Contest.try_sizes(
+  edit self,
+  largest: Int,
+  is_allowed: fn([Int]) -> Bool,
+  is_final: fn(Entry) -> Bool,
+) {
+  for size in 1..=largest {
+    if @leader is some(leader) and is_final(leader) { return }
+    @try_size(size, is_allowed)
+  }
+}
+
 // Enters the best choice of `size` groups that's enough and is allowed, or the earliest of those.
 //
 // It turns to the choices with the lowest floor first. If they were taken in their order, each
@@ -130,6 +143,3 @@ fn Contest.learn(edit self, bids: [Count], size: Int) {
   if @floor is none { @floor = Floor.new(@pool, @shortfall) }
   if edit @floor is some(floor) { floor.learn(bids) }
 }
-
-// Nothing can beat a leader that needs no substitute.
-pub fn Contest.is_won(self) -> Bool { @leader?.substitutes == 0 }
