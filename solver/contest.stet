@@ -20,7 +20,7 @@ pub type Contest {
   steps: List<Step> = [],
   shortfall: Count,
   floor: Floor? = none,
-  // How many given lots have been searched since the floor last learned.
+  // How many given lots have been searched since the floor last got a bound.
   repeated_work: Int = 0,
   pub readonly leader: Entry?,
 }
@@ -71,8 +71,8 @@ fn Contest.try_endings(edit self, first: [Int], is_allowed: fn([Int]) -> Bool) {
   }
 }
 
-// A choice that needs at least this many substitutes, by so many of the floor's lessons.
-type Prospect { groups: List<Int>, least: i128 = 0, lessons: Size = 0 }
+// A choice that needs at least this many substitutes, by so many of the floor's bounds.
+type Prospect { groups: List<Int>, least: i128 = 0, bound_count: Size = 0 }
 
 fn is_better(a: Prospect, b: Prospect) -> Bool { (a.least, a.groups[..]) < (b.least, b.groups[..]) }
 
@@ -84,10 +84,11 @@ fn prospects(take all: List<List<Int>>) -> Heap<Prospect> {
 fn Contest.next_prospect(self, edit queue: Heap<Prospect>) -> List<Int>? {
   while queue.pop(is_better) is some(next) and @would_lead(next.groups, next.least) {
     floor = @floor else return next.groups
-    if next.lessons == floor.lesson_count() { return next.groups }
-    least = max(next.least, floor.least(next.groups, skipped: next.lessons))
+    if next.bound_count == floor.bound_count() { return next.groups }
+    least = max(next.least, floor.least(next.groups, skipped: next.bound_count))
     if @would_lead(next.groups, least) {
-      queue.push(Prospect { groups: next.groups, least, lessons: floor.lesson_count() }, is_better)
+      bound_count = floor.bound_count()
+      queue.push(Prospect { groups: next.groups, least, bound_count }, is_better)
     }
   }
 
@@ -130,16 +131,22 @@ fn Contest.would_lead(self, groups: [Int], substitutes: i128) -> Bool {
 // Enters a choice that's enough.
 pub fn Contest.enter(edit self, take groups: List<Int>, wins_ties: Bool = false) {
   (substitutes, bids) = search.fewest_substitutes(@pool.lots(groups), @pool.needs)
-  if substitutes > 0 { @learn(bids, groups.size) }
+  if substitutes > 0 {
+    @repeated_work += @pool.given.size
+    if @would_bound_pay(groups.size) { @add_bound(bids) }
+  }
+
   if @would_lead(groups, substitutes) { @leader = Entry { groups, substitutes, wins_ties } }
 }
 
-// A floor values every group each time that it learns. That only pays if a group is in many
-// choices, or once as much work has gone into searching what's given over and over.
-fn Contest.learn(edit self, bids: [Count], size: Int) {
-  @repeated_work += @pool.given.size
-  if size == 1 and @repeated_work < @pool.groups.size { return }
+// Each new bound values every group in the pool. That only pays if a group is in many choices, or
+// once as much work has gone into searching what's given over and over.
+fn Contest.would_bound_pay(self, size: Int) -> Bool {
+  size != 1 or @repeated_work >= @pool.groups.size
+}
+
+fn Contest.add_bound(edit self, bids: [Count]) {
   @repeated_work = 0
   if @floor is none { @floor = Floor.new(@pool, @shortfall) }
-  if edit @floor is some(floor) { floor.learn(bids) }
+  if edit @floor is some(floor) { floor.add_bound(bids) }
 }

@@ -5,8 +5,14 @@ import ./assignment { Count }
 import ./catalog { Offer }
 import ./pool { Pool }
 
-// A choice needs at least as many substitutes as the target, less what its groups are worth.
-type Valuation { target: i128, worths: Map<Int, i128> }
+// One reason why a choice needs substitutes. The floor is the highest of its bounds.
+type Bound =
+  // A place that no unit suits takes a substitute, unless it stays unfilled.
+  | unsuited_places
+  // A choice needs at least as many substitutes as the target, less what its groups are worth.
+  | priced(PricedBound)
+
+type PricedBound { target: i128, worths: Map<Int, i128> }
 
 // How many units suit each requirement. Most of a small group's would be 0, and are left out.
 type Supply = Map<Int, Count>
@@ -16,7 +22,7 @@ pub type Floor {
   shortfall: Count,
   suited_given: Supply,
   suited: Map<Int, Supply>,
-  valuations: List<Valuation> = [],
+  bounds: List<Bound> = [:unsuited_places],
 }
 
 pub fn Floor.new(pool: Pool, shortfall: Count) -> Floor {
@@ -35,17 +41,21 @@ fn suited_units(pool: Pool, offer: Offer) -> Supply {
   supply
 }
 
-pub fn Floor.lesson_count(self) -> Size { @valuations.size }
+pub fn Floor.bound_count(self) -> Size { @bounds.size }
 
 // Returns a number of substitutes that the groups can't do with fewer than. A caller that has asked
-// before can skip the lessons that there were then, and keep the larger answer.
+// before can skip the bounds that there were then, and keep the larger answer.
 pub fn Floor.least(self, groups: [Int], skipped: Size = 0) -> i128 {
-  var least: i128 = if skipped == 0 { max(@unsuited_places(groups) - @shortfall, 0) } else { 0 }
-  for valuation in @valuations[skipped..] {
-    least = max(least, valuation.target - groups.sum(group => valuation.worths[group]))
-  }
-
+  var least: i128 = 0
+  for bound in @bounds[skipped..] { least = max(least, @least_by(bound, groups)) }
   least
+}
+
+fn Floor.least_by(self, bound: Bound, groups: [Int]) -> i128 {
+  match bound {
+    :unsuited_places => @unsuited_places(groups) - @shortfall
+    :priced(priced) => priced.target - groups.sum(group => priced.worths[group])
+  }
 }
 
 // Returns how many places would have no unit that suits them, even if requirements didn't compete.
@@ -59,13 +69,14 @@ fn Floor.unsuited_places(self, groups: [Int]) -> Count {
   left.sum(places => max(places, 0))
 }
 
-// Learns from the bids that ended the search of one choice, which do show how requirements compete.
+// Adds a bound from the bids that ended the search of one choice, which do show how requirements
+// compete.
 //
 // Price each unit at the highest bid for it, where a substitute gets a bid of one less. Then a
 // filled place's own bid is at most its unit's price, plus one if that's a substitute. So the bids
-// for the filled places, less the prices of all the units, are a floor. That holds for any bids,
+// for the filled places, less the prices of all the units, are a bound. That holds for any bids,
 // and is exact for the choice that they came from.
-pub fn Floor.learn(edit self, bids: [Count]) {
+pub fn Floor.add_bound(edit self, bids: [Count]) {
   catalog = @pool.catalog
   var target = -i128(@shortfall) * (bids.max() else 0)
   for requirement, need in @pool.needs { target += i128(need) * bids[requirement] }
@@ -78,7 +89,7 @@ pub fn Floor.learn(edit self, bids: [Count]) {
   })
 
   worths = Map.of(@pool.groups, group => (group, worth_of(catalog.offers[group], prices)))
-  @valuations.push(Valuation { target: target - worth_of(@pool.given, prices), worths })
+  @bounds.push(:priced(PricedBound { target: target - worth_of(@pool.given, prices), worths }))
 }
 
 fn worth_of(offer: Offer, prices: [Int]) -> i128 {

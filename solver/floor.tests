@@ -4,7 +4,7 @@ import ./best { best_assignment }
 import ./catalog { Catalog }
 import ./search { fewest_substitutes }
 
-test "a floor is never too high, and is exact for a choice that it has learned from" (seed: u64) {
+test "a floor is never too high, and is exact for a choice whose bids it was given" (seed: u64) {
   var rng = random.new(seed), listed = Catalog.new()
   scale = [1, 1 << 54][rng.below(2)]
   needs = List<Count>.filled_by(1 + rng.below(8), _ => scale * rng.below(4))
@@ -30,13 +30,13 @@ test "a floor is never too high, and is exact for a choice that it has learned f
     .filled_by(32, bits => all.filter(group => ((bits >> group) & 1) == 1))
     .filter(groups => best_assignment(five.lots(groups), needs).shortfall == shortfall)
 
-  var learned = Floor.new(five, shortfall)
+  var bounded = Floor.new(five, shortfall)
   for groups in enough {
-    learned.learn(fewest_substitutes(five.lots(groups), needs).1)
+    bounded.add_bound(fewest_substitutes(five.lots(groups), needs).1)
   }
 
   for groups in enough {
     (substitutes, _) = fewest_substitutes(five.lots(groups), needs)
-    expect learned.least(groups) == substitutes
+    expect bounded.least(groups) == substitutes
   }
 }
