@@ -20,9 +20,6 @@ type Demand {
 // A step of a chain. The taker gets units of this kind from the taker before it, or else new ones.
 type Link { taker: Size, depth: Int, kind: Int }
 
-// No groups can fill more further places than these, plus their units that fit an open demand.
-type Ceiling { places: Count, open: BitSet }
-
 pub type Tally {
   catalog: read Catalog,
   // The requirements that the fewest units fit come first. A unit goes to the first that has room,
@@ -35,7 +32,6 @@ pub type Tally {
   levels: List<BitSet>,
   // The fewest places that the groups so far must leave unfilled.
   pub readonly shortfall: Count,
-  // What the last trial showed. It stays true as groups are added, since no gain ever grows.
   ceiling: Ceiling,
 }
 
@@ -61,7 +57,7 @@ pub fn Tally.new(catalog: Catalog, needs: [Count]) -> Tally {
     fits: Frozen.of(fits),
     levels: [BitSet.of(order)],
     shortfall: needs.sum(),
-    ceiling: Ceiling { places: 0, open: BitSet.of(order) },
+    ceiling: Ceiling { open: BitSet.of(order), room: 0 },
   }
 }
 
@@ -81,48 +77,59 @@ pub fn Tally.plus(take self, groups: [Int]) -> Tally {
   self
 }
 
-// Returns at least as many further places as these groups would fill. Unlike a trial, it copies
-// nothing, and the dead ends that it finds never have to be found again.
-pub fn Tally.most_gain(edit self, groups: [Int]) -> Count {
-  catalog = @catalog
-  var reaching = 0, open = 0, chain = List<Link>()
-  for group in groups {
-    for kind, units in catalog.offers[group] {
-      if not @find_chain(kind, edit chain) { continue }
-      reaching += units
-      if @fits[kind].has_any(@ceiling.open) { open += units }
-    }
-  }
-
-  min(@shortfall, open + min(reaching - open, @ceiling.places))
-}
-
-// Returns a copy with these groups added, and learns from it what others could gain at most.
+// Returns a copy with these groups added, and keeps the ceiling that it shows.
 pub fn Tally.trial(edit self, groups: [Int]) -> Tally {
   from self
 
   trial = (copy self).plus(groups)
-  var open = BitSet.new()
-  if trial.shortfall > 0 {
-    for level in trial.levels { open.add_all(level) }
-  }
-
-  // The demands that aren't open are full, and only hold units that fit no open one. So every unit
-  // that fits an open one was placed, and the rest of the gain is all the room that there was.
-  var places = @shortfall - trial.shortfall
-  for group in groups {
-    for kind, units in @catalog.offers[group] {
-      if @fits[kind].has_any(open) { places -= units }
-    }
-  }
-
-  @ceiling = Ceiling { places, open }
+  @ceiling = @ceiling_from(trial, groups)
   trial
 }
 
 // Returns whether adding these groups would leave no more than this shortfall.
 pub fn Tally.is_completed_by(edit self, groups: [Int], shortfall: Count) -> Bool {
   @shortfall - @most_gain(groups) <= shortfall and @trial(groups).shortfall <= shortfall
+}
+
+// What the last trial showed of the most that any groups can gain.
+//
+// When a trial ends, a demand is open if a chain may still lead from it to an unfilled place. The
+// other demands are full, and only hold units that fit no open one. So the trial placed every unit
+// that fits an open demand, and the rest of its gain was all the room that there was for other
+// units. Any groups can then gain at most a place for each unit that fits an open demand, and that
+// room for all their other units. It stays true as groups are added, since no gain ever grows.
+type Ceiling { open: BitSet, room: Count }
+
+fn Tally.ceiling_from(self, trial: Tally, groups: [Int]) -> Ceiling {
+  var open = BitSet.new()
+  if trial.shortfall > 0 {
+    for level in trial.levels { open.add_all(level) }
+  }
+
+  var room = @shortfall - trial.shortfall
+  for group in groups {
+    for kind, units in @catalog.offers[group] {
+      if @fits[kind].has_any(open) { room -= units }
+    }
+  }
+
+  Ceiling { open, room }
+}
+
+// Returns at least as many further places as these groups would fill, by the ceiling. A unit with
+// no chain can fill none, so it isn't counted. Unlike a trial, this copies nothing, and the dead
+// ends that it finds never have to be found again.
+pub fn Tally.most_gain(edit self, groups: [Int]) -> Count {
+  catalog = @catalog
+  var open_units = 0, other_units = 0, chain = List<Link>()
+  for group in groups {
+    for kind, units in catalog.offers[group] {
+      if not @find_chain(kind, edit chain) { continue }
+      if @fits[kind].has_any(@ceiling.open) { open_units += units } else { other_units += units }
+    }
+  }
+
+  min(@shortfall, open_units + min(other_units, @ceiling.room))
 }
 
 // Places as many of the units as can be placed. The rest would never fill another place.
@@ -176,12 +183,17 @@ fn Demand.untried(self) -> Int? {
 
 // Returns a link to the first demand at this depth that a kind fits.
 fn Tally.link_at(self, depth: Int, kind: Int) -> Link? {
-  (fitting, level) = (@fits[kind].key(), @levels[depth].key())
-  for at in 0..min(fitting.size, level.size) {
-    both = fitting[at] & level[at]
-    if both != 0 {
-      return Link { taker: 64 * at + both.trailing_zeros(), depth, kind }
-    }
+  Link { taker: try first_shared(@fits[kind], @levels[depth]), depth, kind }
+}
+
+// Returns the least number that's in both sets. BitSet has no call for that, and building their
+// intersection would allocate in the search's innermost loop. So this reads the sets' words, in
+// which bit n of word k stands for 64 * k + n.
+fn first_shared(a: BitSet, b: BitSet) -> Size? {
+  (a_words, b_words) = (a.key(), b.key())
+  for at in 0..min(a_words.size, b_words.size) {
+    both = a_words[at] & b_words[at]
+    if both != 0 { return 64 * at + both.trailing_zeros() }
   }
 
   none
