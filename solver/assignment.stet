@@ -76,19 +76,6 @@ pub spec fn is_fair(lots: [Lot], needs: [Count], shares: [Share]) -> Bool {
   }
 }
 
-pub spec fn can_leave_unfilled(lots: [Lot], needs: [Count], places: Int) -> Bool {
-  any shares: List<Share> {
-    is_valid(lots, needs, shares) and needs.sum() - total_units(shares) == places
-  }
-}
-
-// Some valid assignment leaves this many places unfilled, and none leaves fewer.
-pub spec fn is_shortfall(lots: [Lot], needs: [Count], places: Int) -> Bool {
-  can_leave_unfilled(lots, needs, places) and every shares: List<Share> {
-    if is_valid(lots, needs, shares) { needs.sum() - total_units(shares) >= places }
-  }
-}
-
 // The lots can supply this many sets, and not one more.
 pub spec fn is_most_sets(lots: [Lot], needs: [Count], sets: Int) -> Bool {
   (any shares: List<Share> { makes_sets(lots, needs, shares, sets) })
@@ -160,7 +147,7 @@ fn Lot.fits_any(self, is_marked: [Bool]) -> Bool {
 
 // Returns the number of units that fit a scarce requirement.
 fn supply_for(lots: [Lot], is_scarce: [Bool]) -> i128 {
-  claim result == scarce_supply(lots, is_scarce, lots.size) and result >= 0
+  claim result == marked_supply(lots, is_scarce) and result >= 0
 
   var supply: i128 = 0
   for lot in lots {
@@ -182,8 +169,7 @@ pub fn fill_limit(lots: [Lot], needs: [Count], is_scarce: [Bool]) -> i128 {
 
   var limit = supply_for(lots, is_scarce)
   for at, need in needs {
-    // This is the sum that `within_limit` is about.
-    invariant limit == scarce_supply(lots, is_scarce, lots.size) + other_needs(needs, is_scarce, at)
+    invariant limit == marked_limit(lots, needs[..at], is_scarce)
 
     if not is_scarce[at] { limit += need }
   }
@@ -194,7 +180,6 @@ pub fn fill_limit(lots: [Lot], needs: [Count], is_scarce: [Bool]) -> i128 {
     within_limit(lots, needs, is_scarce, shares)
   }
 
-  proof supply_is_sum(lots, is_scarce, lots.size)
   limit
 }
 

@@ -1,19 +1,5 @@
 part of assignment
 
-// The units, in the lots before `end`, that a scarce requirement could use.
-spec fn scarce_supply(lots: [Lot], is_scarce: [Bool], end: Int) -> Int {
-  if not 0 < end <= lots.size { return 0 }
-  lot = lots[end - 1]
-  scarce_supply(lots, is_scarce, end - 1) + if lot.fits_any(is_scarce) { lot.quantity } else { 0 }
-}
-
-// The places of the requirements before `end` that aren't scarce.
-spec fn other_needs(needs: [Count], is_scarce: [Bool], end: Int) -> Int {
-  if not 0 < end <= needs.size { return 0 }
-  other_needs(needs, is_scarce, end - 1)
-    + if is_scarce.get(end - 1) == true { 0 } else { needs[end - 1] }
-}
-
 // The places of the scarce requirements before `end`.
 spec fn scarce_needs(needs: [Count], is_scarce: [Bool], end: Int) -> Int {
   if not 0 < end <= needs.size { return 0 }
@@ -36,8 +22,7 @@ spec fn other_units(share: Share, is_scarce: [Bool], requirement_end: Int) -> In
 // Each unit goes either to a scarce requirement or to another, and each kind has its own limit.
 proof fn within_limit(lots: [Lot], needs: [Count], is_scarce: [Bool], shares: [Share]) {
   require is_scarce.size == needs.size, is_valid(lots, needs, shares)
-  claim total_units(shares)
-    <= scarce_supply(lots, is_scarce, lots.size) + other_needs(needs, is_scarce, needs.size)
+  claim total_units(shares) <= marked_limit(lots, needs, is_scarce)
 
   scarce_within_supply(lots, needs, is_scarce, shares, lots.size)
   others_within_needs(lots, needs, is_scarce, shares, needs.size)
@@ -53,7 +38,7 @@ proof fn scarce_within_supply(
   require is_in_stock(lots, needs.size, shares), 0 <= end <= lots.size
   decreases end
   claim shares.sum(share => scarce_units(share, is_scarce, end))
-    <= scarce_supply(lots, is_scarce, end)
+    <= marked_supply(lots[..end], is_scarce)
 
   if end == 0 { return }
   scarce_within_supply(lots, needs, is_scarce, shares, end - 1)
@@ -69,7 +54,7 @@ proof fn others_within_needs(
   require is_valid(lots, needs, shares), 0 <= end <= needs.size
   decreases end
   claim shares.sum(share => other_units(share, is_scarce, end))
-    <= other_needs(needs, is_scarce, end)
+    <= unmarked_needs(needs[..end], is_scarce)
 
   if end == 0 { return }
   others_within_needs(lots, needs, is_scarce, shares, end - 1)
@@ -84,8 +69,7 @@ proof fn sets_within_supply(
   sets: Int,
 ) {
   require is_scarce.size == needs.size, makes_sets(lots, needs, shares, sets)
-  claim sets * scarce_needs(needs, is_scarce, needs.size)
-    <= scarce_supply(lots, is_scarce, lots.size)
+  claim sets * scarce_needs(needs, is_scarce, needs.size) <= marked_supply(lots, is_scarce)
 
   scarce_within_supply(lots, needs, is_scarce, shares, lots.size)
   sets_take_units(lots, needs, is_scarce, shares, sets, needs.size)
@@ -121,21 +105,11 @@ proof fn sets_take_units(
   }
 }
 
-proof fn supply_is_sum(lots: [Lot], is_scarce: [Bool], end: Int) {
-  require 0 <= end <= lots.size
-  decreases end
-  claim scarce_supply(lots, is_scarce, end) == marked_supply(lots[..end], is_scarce)
-
-  if end > 0 { supply_is_sum(lots, is_scarce, end - 1) }
-}
-
 // The marked requirements can at most use up the lots that fit them.
 pub proof fn marked_within_supply(lots: [Lot], needs: [Count], marks: [Bool], shares: [Share]) {
   require is_in_stock(lots, needs.size, shares)
   require every share in shares { marks.get(share.requirement) == true }
   claim total_units(shares) <= marked_supply(lots, marks)
 
-  // This is `scarce_within_supply`, with the supply written as a sum.
   scarce_within_supply(lots, needs, marks, shares, lots.size)
-  supply_is_sum(lots, marks, lots.size)
 }
