@@ -209,7 +209,10 @@ pub proof fn order_changes_no_lack<Item, K: Key + Copy>(
         if other.key == miss.key { other.lacks == miss.lacks }
       }
     } by {
-      same_lacks(checklist, items, shuffled, key, miss, other)
+      same_units_placed(
+        checklist, items, shuffled, key, miss.key, miss.placements, other.placements,
+      )
+      same_filled_same_lacks(checklist, miss.placements, other.placements, miss.lacks, other.lacks)
     }
 
     prove every miss in report.near_misses {
@@ -279,8 +282,7 @@ fn Checklist.judge<Item, K: Copy>(
   proof as_placements(self, items, members, group, best.shares, placements)
   prove every r, count in best.unfilled { count == @unfilled(placements, r) }
   prove needs == @counts()
-  prove range_list(0, needs.size).map(r => filled(placements, r))
-    == range_list(0, needs.size).map(r => units_for(best.shares, r))
+  prove @filled_counts(placements) == range_list(0, needs.size).map(r => units_for(best.shares, r))
   prove @is_settled(items, members, placements)
   proof scarce_is_bottleneck(
     self,

@@ -51,7 +51,9 @@ pub fn plan_groups<Item, K: Key + Copy>(
     }
   }
 
-  // It lacks just what all the groups that can help would, as one.
+  // It lacks just what all the groups that can help would, as one. This is only a step toward
+  // `plans_lack_the_same`. It speaks of the solver's lots, so it's defined in
+  // proofs/plan_order.stet.
   claim if succeeds { checklist.are_settled_lacks(items, helping, result.lacks) }
 
   // It refuses what checking does, and too large a total, with the true reason, and nothing else.

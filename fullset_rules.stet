@@ -1,6 +1,5 @@
-// Defines the words that the claims use. None of this is compiled, and it shares no helper with the
-// code. The exceptions are `is_settled` and `are_settled_lacks`, which are only there for
-// `order_changes_no_lack` and `plans_lack_the_same` to use.
+// Defines the words that the claims use for the caller's items, checklist and answer. None of this
+// is compiled, and it's written apart from the code, so that one slip can't change both.
 //
 // The definitions that call a caller's function are opaque, since the prover would otherwise try
 // each function that a program stores, at every mention. The larger ones are opaque for speed.
@@ -180,7 +179,9 @@ spec fn Checklist.forbidden_among(self, items: [Item], members: [Int]) -> List<I
   members.filter(at => items.get(at) is some(item) and @forbids(item) and @units(item) > 0)
 }
 
-// All that's promised of a group that qualifies.
+// All that's promised of a group that qualifies. Here and in `falls_short`, `is_settled` is only a
+// step toward `order_changes_no_lack`. It speaks of the solver's lots, so it's in
+// proofs/order.stet.
 spec fn Checklist.has_everything<Item, K>(
   self,
   items: [Item],

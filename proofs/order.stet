@@ -49,49 +49,88 @@ spec fn Checklist.counts(self) -> List<Count> {
   @requirements.map(requirement => max(requirement.count, 0))
 }
 
+spec fn Checklist.filled_counts(self, placements: [Placement]) -> List<Int> {
+  range_list(0, @requirements.size).map(r => filled(placements, r))
+}
+
 // The placements give each requirement as many units as a settled assignment of the table does. The
 // limit on its size is the one that every List has.
 spec fn Checklist.is_settled(self, items: [Item], members: [Int], placements: [Placement]) -> Bool {
   opaque
 
   @table_of(items, members).size <= 1 << 48
-    and settles_on(
-      @table_of(items, members),
-      @counts(),
-      range_list(0, @requirements.size).map(r => filled(placements, r)),
-    )
+    and settles_on(@table_of(items, members), @counts(), @filled_counts(placements))
 }
 
-// How often a lot is in a group's table can be added up over all the items.
-proof fn count_in_table<Item, K: Key>(
+// How often the item at this index puts the lot in a table.
+spec fn Checklist.count_at(self, items: [Item], at: Int, lot: Lot) -> Int {
+  if items.get(at) is some(item) { @lots_of(item).count_of(lot) } else { 0 }
+}
+
+proof fn count_by_member<Item>(
   checklist: Checklist<Item>,
   items: [Item],
-  key: fn(Item) -> K,
-  group_key: K,
+  members: [Int],
   lot: Lot,
-  end: Int,
 ) {
-  require 0 <= end <= items.size
-  decreases end
-  claim checklist.table_of(items, range_list(0, end).filter(at => key(items[at]) == group_key))
-      .count_of(lot)
-    == items[..end].sum(item => if key(item) == group_key {
-      checklist.lots_of(item).count_of(lot)
-    } else {
-      0
-    })
+  require every at in members { 0 <= at < items.size }
+  decreases members.size
+  claim checklist.table_of(items, members).count_of(lot)
+    == members.sum(at => checklist.count_at(items, at, lot))
 
-  if end == 0 { return }
-  count_in_table(checklist, items, key, group_key, lot, end - 1)
-  earlier = range_list(0, end - 1).filter(at => key(items[at]) == group_key)
-  members = range_list(0, end).filter(at => key(items[at]) == group_key)
-  if key(items[end - 1]) == group_key {
-    prove members == earlier + [end - 1]
-    prove checklist.table_of(items, members)
-      == checklist.table_of(items, earlier) + checklist.lots_of(items[end - 1])
-  } else {
-    prove members == earlier
+  last = members.last() else return
+  earlier = members[..members.size - 1]
+  count_by_member(checklist, items, earlier, lot)
+  prove checklist.table_of(items, members)
+    == checklist.table_of(items, earlier) + checklist.lots_of(items[last])
+}
+
+// Picking the same items from another order only shuffles their table.
+proof fn same_table<Item>(
+  checklist: Checklist<Item>,
+  items: [Item],
+  shuffled: [Item],
+  is_picked: fn(Item) -> Bool,
+) {
+  spec members = range_list(0, items.size).filter(at => is_picked(items[at]))
+  spec others = range_list(0, shuffled.size).filter(at => is_picked(shuffled[at]))
+  spec table = checklist.table_of(items, members)
+  spec other_table = checklist.table_of(shuffled, others)
+
+  require is_permutation(items, shuffled)
+
+  claim is_permutation(table, other_table)
+
+  prove every lot in table + other_table { table.count_of(lot) == other_table.count_of(lot) } by {
+    count_of_picked(checklist, items, is_picked, lot)
+    count_of_picked(checklist, shuffled, is_picked, lot)
+    permutation_sum(items, shuffled, item => checklist.count_if(is_picked(item), item, lot))
   }
+}
+
+spec fn Checklist.count_if(self, is_picked: Bool, item: Item, lot: Lot) -> Int {
+  if is_picked { @lots_of(item).count_of(lot) } else { 0 }
+}
+
+// This turns the sum over the members into one over the items, which another order doesn't change.
+proof fn count_of_picked<Item>(
+  checklist: Checklist<Item>,
+  items: [Item],
+  is_picked: fn(Item) -> Bool,
+  lot: Lot,
+) {
+  spec members = range_list(0, items.size).filter(at => is_picked(items[at]))
+  claim checklist.table_of(items, members).count_of(lot)
+    == items.sum(item => checklist.count_if(is_picked(item), item, lot))
+
+  count_by_member(checklist, items, members, lot)
+  filter_sum(
+    range_list(0, items.size),
+    at => is_picked(items[at]),
+    at => checklist.count_at(items, at, lot),
+  )
+  prove members.sum(at => checklist.count_at(items, at, lot))
+    == range_list(0, items.size).sum(at => checklist.count_if(is_picked(items[at]), items[at], lot))
 }
 
 proof fn same_units_placed<Item, K: Key>(
@@ -106,46 +145,33 @@ proof fn same_units_placed<Item, K: Key>(
   require is_permutation(items, shuffled)
   require checklist.is_settled(items, members_of(items, key, group_key), placements)
   require checklist.is_settled(shuffled, members_of(shuffled, key, group_key), other)
-  claim every r in 0..checklist.requirements.size { filled(placements, r) == filled(other, r) }
+  claim checklist.filled_counts(placements) == checklist.filled_counts(other)
 
-  lots = checklist.table_of(items, members_of(items, key, group_key))
-  other_lots = checklist.table_of(shuffled, members_of(shuffled, key, group_key))
-  prove every lot in lots + other_lots { lots.count_of(lot) == other_lots.count_of(lot) } by {
-    count_in_table(checklist, items, key, group_key, lot, items.size)
-    count_in_table(checklist, shuffled, key, group_key, lot, shuffled.size)
-    permutation_sum(items, shuffled, item => if key(item) == group_key {
-      checklist.lots_of(item).count_of(lot)
-    } else {
-      0
-    })
-  }
-
-  units = range_list(0, checklist.requirements.size).map(r => filled(placements, r))
-  other_units = range_list(0, checklist.requirements.size).map(r => filled(other, r))
-
-  settles_one_way(lots, other_lots, checklist.counts(), units, other_units)
+  same_table(checklist, items, shuffled, item => key(item) == group_key)
+  settles_one_way(
+    checklist.table_of(items, members_of(items, key, group_key)),
+    checklist.table_of(shuffled, members_of(shuffled, key, group_key)),
+    checklist.counts(),
+    checklist.filled_counts(placements),
+    checklist.filled_counts(other),
+  )
 }
 
-proof fn same_lacks<Item, K: Key>(
+proof fn same_filled_same_lacks<Item>(
   checklist: Checklist<Item>,
-  items: [Item],
-  shuffled: [Item],
-  key: fn(Item) -> K,
-  miss: NearMiss<K>,
-  other: NearMiss<K>,
+  a: [Placement],
+  b: [Placement],
+  lacks: [Lack],
+  other: [Lack],
 ) {
-  require is_permutation(items, shuffled)
-  require checklist.falls_short(items, members_of(items, key, miss.key), miss)
-  require checklist.falls_short(shuffled, members_of(shuffled, key, miss.key), other)
-  claim miss.lacks == other.lacks
+  require checklist.filled_counts(a) == checklist.filled_counts(b)
+  require checklist.lists_lacks(a, lacks), checklist.lists_lacks(b, other)
+  claim lacks == other
 
-  same_units_placed(checklist, items, shuffled, key, miss.key, miss.placements, other.placements)
-  prove checklist.lists_lacks(miss.placements, miss.lacks)
-    and checklist.lists_lacks(other.placements, other.lacks)
   filter_same(
     range_list(0, checklist.requirements.size),
-    r => checklist.unfilled(miss.placements, r) > 0,
-    r => checklist.unfilled(other.placements, r) > 0,
+    r => checklist.unfilled(a, r) > 0,
+    r => checklist.unfilled(b, r) > 0,
   )
 }
 

@@ -4,10 +4,6 @@
 
 part of fullset
 
-spec fn Checklist.filled_counts(self, placements: [Placement]) -> List<Int> {
-  range_list(0, @requirements.size).map(r => filled(placements, r))
-}
-
 // The placements are settled, and these are the scarce requirements.
 spec fn Checklist.settles_with(
   self,
@@ -132,28 +128,6 @@ proof fn useless_lots<Item>(checklist: Checklist<Item>, item: Item, marks: [Bool
   claim every lot in checklist.lots_of(item) { not fits_marked(lot, marks) }
 }
 
-spec fn Checklist.count_at(self, items: [Item], at: Int, lot: Lot) -> Int {
-  if items.get(at) is some(item) { @lots_of(item).count_of(lot) } else { 0 }
-}
-
-proof fn count_by_member<Item>(
-  checklist: Checklist<Item>,
-  items: [Item],
-  members: [Int],
-  lot: Lot,
-) {
-  require every at in members { 0 <= at < items.size }
-  decreases members.size
-  claim checklist.table_of(items, members).count_of(lot)
-    == members.sum(at => checklist.count_at(items, at, lot))
-
-  last = members.last() else return
-  earlier = members[..members.size - 1]
-  count_by_member(checklist, items, earlier, lot)
-  prove checklist.table_of(items, members)
-    == checklist.table_of(items, earlier) + checklist.lots_of(items[last])
-}
-
 // Whether a group can help only depends on which items have its key.
 proof fn helps_by_items<Item, K: Key>(
   checklist: Checklist<Item>,
@@ -179,11 +153,12 @@ proof fn same_helping_table<Item, K: Key>(
   items: [Item],
   shuffled: [Item],
   key: fn(Item) -> K,
-  lot: Lot,
 ) {
   require is_permutation(items, shuffled)
-  claim checklist.table_of(items, checklist.helping_members(items, key)).count_of(lot)
-    == checklist.table_of(shuffled, checklist.helping_members(shuffled, key)).count_of(lot)
+  claim is_permutation(
+    checklist.table_of(items, checklist.helping_members(items, key)),
+    checklist.table_of(shuffled, checklist.helping_members(shuffled, key)),
+  )
 
   prove every item in shuffled {
     checklist.can_help(items, members_of(items, key, key(item)))
@@ -193,37 +168,18 @@ proof fn same_helping_table<Item, K: Key>(
     helps_by_items(checklist, shuffled, key, key(item))
   }
 
-  // So both counts are the same sum over the items, in two orders.
-  count_in_helping(checklist, items, key, lot)
-  count_in_helping(checklist, shuffled, key, lot)
-  prove shuffled.sum(item => checklist.helping_count(items, key, item, lot))
-    == shuffled.sum(item => checklist.helping_count(shuffled, key, item, lot))
-  permutation_sum(items, shuffled, item => checklist.helping_count(items, key, item, lot))
-}
-
-// How often the item puts this lot in the table of the groups that can help.
-spec fn Checklist.helping_count<Item, K: Key>(
-  self,
-  items: [Item],
-  key: fn(Item) -> K,
-  item: Item,
-  lot: Lot,
-) -> Int {
-  if @can_help(items, members_of(items, key, key(item))) { @lots_of(item).count_of(lot) } else { 0 }
-}
-
-proof fn count_in_helping<Item, K: Key>(
-  checklist: Checklist<Item>,
-  items: [Item],
-  key: fn(Item) -> K,
-  lot: Lot,
-) {
-  claim checklist.table_of(items, checklist.helping_members(items, key)).count_of(lot)
-    == items.sum(item => checklist.helping_count(items, key, item, lot))
-
-  count_by_member(checklist, items, checklist.helping_members(items, key), lot)
-  prove checklist.helping_members(items, key).sum(at => checklist.count_at(items, at, lot))
-    == range_list(0, items.size).sum(at => checklist.helping_count(items, key, items[at], lot))
+  // So one test picks the helping items from both orders.
+  filter_same(
+    range_list(0, shuffled.size),
+    at => checklist.can_help(items, members_of(items, key, key(shuffled[at]))),
+    at => checklist.can_help(shuffled, members_of(shuffled, key, key(shuffled[at]))),
+  )
+  same_table(
+    checklist,
+    items,
+    shuffled,
+    item => checklist.can_help(items, members_of(items, key, key(item))),
+  )
 }
 
 proof fn same_settled_lacks<Item, K: Key>(
@@ -245,9 +201,7 @@ proof fn same_settled_lacks<Item, K: Key>(
 
   table = checklist.table_of(items, helping)
   other_table = checklist.table_of(shuffled, other_helping)
-  prove every lot in table + other_table { table.count_of(lot) == other_table.count_of(lot) } by {
-    same_helping_table(checklist, items, shuffled, key, lot)
-  }
+  same_helping_table(checklist, items, shuffled, key)
 
   prove every a: Settlement {
     every b: Settlement {
@@ -269,22 +223,4 @@ proof fn same_settled_lacks<Item, K: Key>(
     )
     same_filled_same_lacks(checklist, a.placements, b.placements, lacks, other)
   }
-}
-
-proof fn same_filled_same_lacks<Item>(
-  checklist: Checklist<Item>,
-  a: [Placement],
-  b: [Placement],
-  lacks: [Lack],
-  other: [Lack],
-) {
-  require checklist.filled_counts(a) == checklist.filled_counts(b)
-  require checklist.lists_lacks(a, lacks), checklist.lists_lacks(b, other)
-  claim lacks == other
-
-  filter_same(
-    range_list(0, checklist.requirements.size),
-    r => checklist.unfilled(a, r) > 0,
-    r => checklist.unfilled(b, r) > 0,
-  )
 }

@@ -6,7 +6,7 @@ import ./assignment {
   makes_sets, marked_limit, set_limit, total_units, unfilled_places, units_for,
 }
 import ./search
-import ./settled { Evidence, has_no_shortcut, has_right_ends, is_shown, settles_on, settles_with }
+import ./settled { Evidence, has_no_shortcut, has_right_ends, is_shown, settles_with }
 
 pub data Assignment {
   shares: List<Share>,
@@ -22,7 +22,6 @@ pub fn best_assignment(lots: [Lot], needs: [Count]) -> Assignment {
   claim is_best(lots, needs, result.shares)
   claim total_units(result.shares) >= marked_limit(lots, needs, result.is_scarce)
   claim is_fair(lots, needs, result.shares)
-  claim settles_on(lots, needs, range_list(0, needs.size).map(r => units_for(result.shares, r)))
   claim settles_with(
     lots,
     needs,
