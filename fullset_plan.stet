@@ -88,36 +88,9 @@ pub fn plan_groups<Item, K: Key + Copy>(
     panic("the search left out a group that could fill another place")
   }
 
-  proof left_out_are_useless(checklist, items, key, helpers, chosen, is_scarce)
-  plan = match verdict {
-    :qualified(all) => Plan {
-      groups: contributions(items, key, chosen, all.placements),
-      shortfall: 0,
-      lacks: [],
-      sets: all.sets,
-      is_sure: choice.is_sure,
-    }
-    :near_miss(all) => Plan {
-      groups: contributions(items, key, chosen, all.placements),
-      shortfall: all.shortfall,
-      lacks: all.lacks,
-      sets: none,
-      is_sure: choice.is_sure,
-    }
-  }
-
-  proof verdict_as_plan(checklist, items, members, verdict, plan)
-  proof others_add_nothing(checklist, items, members, helping, verdict.placements(), is_scarce)
-  proof others_change_no_lack(
-    checklist,
-    items,
-    members,
-    helping,
-    verdict.placements(),
-    is_scarce,
-    plan,
-  )
-  prove divides(items, key, verdict.placements(), plan.groups)
+  spec keys = chosen
+  plan = plan_from(verdict, items, key, chosen, choice.is_sure)
+  proof plan_is_right(checklist, items, key, helpers, keys, verdict, is_scarce, plan)
   plan
 }
 
@@ -183,7 +156,7 @@ fn Checklist.helpers<Item, K: Key + Copy>(
     proof weigh_one_more(self, items, key, keys.keys(), group_key)
     keys.add(group_key)
     units += group.units
-    row_count = group.useful_row_count(needs)
+    row_count = group.fitting_row_count(needs)
     catalog.add(take group.lots, row_count)
   }
 
@@ -202,7 +175,7 @@ fn Group.can_help(self, needs: [Count]) -> Bool {
 }
 
 // Returns how many items could fill a place. With reuse, one item has several lots in a row.
-fn Group.useful_row_count(self, needs: [Count]) -> Int {
+fn Group.fitting_row_count(self, needs: [Count]) -> Int {
   var count = 0, last: Int? = none
   for at, lot in @lots {
     if last == @sources[at] or not has_a_place(lot, needs) { continue }
@@ -249,6 +222,7 @@ fn Checklist.could_supply<Item, K: Key>(
   marks.has(true) and items.any(item => keys.has(key(item)) and @is_useful(item, marks))
 }
 
+// Returns whether the item is in stock, and a marked requirement accepts it.
 fn Checklist.is_useful(self, item: Item, marks: [Bool]) -> Bool {
   claim result or @is_useless(item, marks)
 
@@ -263,6 +237,26 @@ fn Checklist.is_useful(self, item: Item, marks: [Bool]) -> Bool {
   }
 
   false
+}
+
+// Makes a plan from the verdict on the chosen groups as one.
+fn plan_from<Item, K: Key + Copy>(
+  verdict: Verdict<Int>,
+  items: [Item],
+  key: fn(Item) -> K,
+  take chosen: Set<K>,
+  is_sure: Bool,
+) -> Plan<K> {
+  from chosen
+  claim result.groups.map(group => group.key) == (old chosen).keys(), verdict.agrees_with(result)
+  claim divides(items, key, verdict.placements(), result.groups)
+
+  (placements, shortfall, lacks, sets): ([Placement], Int, List<Lack>, Int?) = match verdict {
+    :qualified(all) => (all.placements, 0, [], all.sets)
+    :near_miss(all) => (all.placements, all.shortfall, all.lacks, none)
+  }
+
+  Plan { groups: contributions(items, key, chosen, placements), shortfall, lacks, sets, is_sure }
 }
 
 // Gives each placement to the group that its item is in.

@@ -10,6 +10,64 @@ spec fn Verdict.placements(self) -> List<Placement> {
   }
 }
 
+spec fn Checklist.is_verdict_on(
+  self,
+  items: [Item],
+  members: [Int],
+  verdict: Verdict<Int>,
+) -> Bool {
+  match verdict {
+    :qualified(all) => @has_everything(items, members, all)
+    :near_miss(all) => @falls_short(items, members, all)
+  }
+}
+
+// The plan says just what the verdict does, apart from its placements.
+spec fn Verdict.agrees_with<K, PlanKey>(self, plan: Plan<PlanKey>) -> Bool {
+  match self {
+    :qualified(all) => plan.shortfall == 0 and plan.lacks.is_empty() and plan.sets == all.sets
+    :near_miss(all) =>
+      plan.shortfall == all.shortfall and plan.lacks == all.lacks and plan.sets is none
+  }
+}
+
+// A plan that's made from the verdict on the chosen groups is right, if the groups that were left
+// out have nothing for a scarce requirement.
+proof fn plan_is_right<Item, K: Key + Copy>(
+  checklist: Checklist<Item>,
+  items: [Item],
+  key: fn(Item) -> K,
+  helpers: Set<K>,
+  chosen: Set<K>,
+  verdict: Verdict<Int>,
+  is_scarce: [Bool],
+  plan: Plan<K>,
+) {
+  spec members = members_of_any(items, key, chosen.keys())
+  spec helping = checklist.helping_members(items, key)
+  spec placements = verdict.placements()
+
+  require checklist.are_helpers(items, key, helpers), are_members(items, members)
+  require every at in members { helping.has(at) }
+  require every item in items {
+    not helpers.has(key(item)) or chosen.has(key(item)) or checklist.is_useless(item, is_scarce)
+  }
+
+  require checklist.forbidden_among(items, members).is_empty()
+  require checklist.is_verdict_on(items, members, verdict), verdict.agrees_with(plan)
+  require checklist.is_bottleneck(items, members, total_filled(placements), is_scarce)
+  require checklist.settles_with(items, members, placements, is_scarce)
+
+  claim checklist.is_as_one_group(items, members, placements, plan)
+  claim checklist.fills_most(items, helping, placements)
+  claim checklist.are_settled_lacks(items, helping, plan.lacks)
+
+  verdict_as_plan(checklist, items, members, verdict, plan)
+  left_out_are_useless(checklist, items, key, helpers, chosen, is_scarce)
+  others_add_nothing(checklist, items, members, helping, placements, is_scarce)
+  others_change_no_lack(checklist, items, members, helping, placements, is_scarce, plan)
+}
+
 proof fn verdict_as_plan<Item, K>(
   checklist: Checklist<Item>,
   items: [Item],
@@ -18,17 +76,7 @@ proof fn verdict_as_plan<Item, K>(
   plan: Plan<K>,
 ) {
   require checklist.forbidden_among(items, members).is_empty()
-  require match verdict {
-    :qualified(all) => checklist.has_everything(items, members, all)
-      and plan.shortfall == 0
-      and plan.lacks.is_empty()
-      and plan.sets == all.sets
-    :near_miss(all) => checklist.falls_short(items, members, all)
-      and plan.shortfall == all.shortfall
-      and plan.lacks == all.lacks
-      and plan.sets is none
-  }
-
+  require checklist.is_verdict_on(items, members, verdict), verdict.agrees_with(plan)
   claim checklist.is_as_one_group(items, members, verdict.placements(), plan)
   claim checklist.allows(items, members, verdict.placements())
 

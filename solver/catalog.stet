@@ -16,13 +16,14 @@ pub type Catalog {
   // A kind's number is its position here.
   kinds: Map<Kind, Int>,
   pub readonly offers: List<Offer>,
-  // How many of the caller's items could fill a place.
+  // How many of the caller's items could fill a place, which only decides what's modest.
   pub readonly row_count: Int = 0,
 }
 
 pub fn Catalog.new() -> Catalog { Catalog { kinds: Map(), offers: [] } }
 
-// Adds a group. Its quantities have to add up to an Int.
+// Adds a group. Its quantities have to add up to an Int. `row_count` is how many of its items could
+// fill a place. That's no part of its offer, and only decides whether the list is modest.
 pub fn Catalog.add(edit self, take lots: List<Lot>, row_count: Int) {
   @row_count += row_count
   var offer = Map<Int, Count>()
