@@ -3,11 +3,9 @@
 
 import fullset { Checklist, Lack, Report, Requirement, check_groups }
 import random
-import tasks
+import ./support/timing { check_answer, run_timed }
 
 data Item { group: Int, tags: List<Int> }
-data WrongAnswer { title: Text }
-data Stopped { title: Text, why: Text }
 
 fn has_tag(item: Item, tag: Int) -> Bool { item.tags.has(tag) }
 
@@ -64,18 +62,9 @@ fn run_requirements(
   take requirements: List<Requirement<Item>>,
   is_right: fn(Report<Int>) -> Bool,
 ) {
-  start = Clock.monotonic()
   checklist = Checklist { requirements }
-  limits = tasks.Limits { cpu: :total(30s) }
-  report = tasks.isolated(
-    limits: limits,
-    () => check_groups(items, item => item.group, checklist),
-  ) catch tasks.StopReport(why) {
-    fail Stopped { title, why: "{why}" }
-  }
-
-  Console.print("{title}: {Clock.monotonic() - start}")
-  if not is_right(report) { fail WrongAnswer { title } }
+  timed = run_timed(title, 30s, () => check_groups(items, item => item.group, checklist))
+  check_answer(title, is_right(timed.answer))
 }
 
 // Makes one group in which the tags can be shared out evenly, though only if nearly every item is

@@ -2,27 +2,28 @@
 
 import fullset { Lack }
 import random
-import ./support/parts { Order, draw_rows, keys, need, numbers, part_count, rare, row_of }
+import ./support/part_rows { Order, draw_part_rows, need, part_count, rare, row_of }
+import ./support/plans { keys, numbers }
 
 pub fn check_one_more_part(supplier_count: Int, seller_count: Int, count: Int) {
   title = "{supplier_count} suppliers and {seller_count} sellers"
   var order = Order {
-    rows: draw_rows(numbers(0, supplier_count), 2000)
-      + draw_rows(numbers(supplier_count, seller_count), 2),
+    rows: draw_part_rows(numbers(0, supplier_count), 2000)
+      + draw_part_rows(numbers(supplier_count, seller_count), 2),
     requirements: List.filled_by(part_count, part => need(part, count)),
   }
 
   quick = order.run(title)
   order.requirements.push(need(rare))
   order.run_like(quick, "{title}, and a part that nobody has", plan => {
-    keys(plan) == keys(quick.plan)
+    keys(plan) == keys(quick.answer)
       and plan.lacks == [Lack { requirement: rare, name: "{rare}", count: 1 }]
   })
 
   last = supplier_count + seller_count
   order.rows.push(row_of(last, rare))
   order.run_like(quick, "{title}, and a part that only the last has", plan => {
-    keys(plan) == keys(quick.plan) + [last] and plan.shortfall == 0
+    keys(plan) == keys(quick.answer) + [last] and plan.shortfall == 0
   })
 }
 
@@ -44,8 +45,8 @@ pub fn check_drawn_order(seed: Size) {
   (supplier_count, seller_count) = (40, 40_000)
   count = 201 + rng.below(6)
   var order = Order {
-    rows: draw_rows(numbers(0, supplier_count), 2000)
-      + draw_rows(numbers(supplier_count, seller_count), 2, [1, 500][rng.below(2)]),
+    rows: draw_part_rows(numbers(0, supplier_count), 2000)
+      + draw_part_rows(numbers(supplier_count, seller_count), 2, [1, 500][rng.below(2)]),
     requirements: List.filled_by(part_count, part => need(part, count)),
     named: numbers(0, [0, 20, 40][rng.below(3)]),
   }

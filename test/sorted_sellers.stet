@@ -1,16 +1,14 @@
 // Checks that the order of the sellers doesn't make a large plan with named groups much slower.
 
-import fullset { Plan }
 import random
-import ./support/parts {
-  Order, Row, draw_rows, keys, need, numbers, part_count, rare, row_of, substitutes,
-}
+import ./support/part_rows { Order, PartRow, draw_part_rows, need, part_count, rare, row_of }
+import ./support/plans { added, keys, numbers, substitutes }
 
 // The named suppliers have everything but the rare part, though they have too little of part 0 to
 // do without substitutes.
-fn order_beside(supplier_count: Int, sellers: [Row], rare_count: Int) -> Order {
+fn order_beside(supplier_count: Int, sellers: [PartRow], rare_count: Int) -> Order {
   var order = Order {
-    rows: draw_rows(numbers(0, supplier_count), 2000, 100) + sellers,
+    rows: draw_part_rows(numbers(0, supplier_count), 2000, 100) + sellers,
     requirements: List.filled_by(
       part_count,
       part => need(part, supplier_count * if part == 0 { 1500 } else { 250 }),
@@ -24,26 +22,24 @@ fn order_beside(supplier_count: Int, sellers: [Row], rare_count: Int) -> Order {
 }
 
 // Seller n has the key 1,000 + n, a rare part and n of part 0.
-fn sellers_with(stocks: [Int]) -> List<Row> {
+fn sellers_with(stocks: [Int]) -> List<PartRow> {
   stocks.flat_map(n => [row_of(1000 + n, rare), row_of(1000 + n, 0, n)])
 }
 
-fn added(plan: Plan<Int>) -> List<Int> { keys(plan).filter(key => key >= 1000) }
-
 pub fn check_one_of_2000(supplier_count: Int) {
   title = "1 of 2,000 sellers beside {supplier_count} suppliers"
-  rising = numbers(1, 2000)
+  (named, rising) = (numbers(0, supplier_count), numbers(1, 2000))
   var shuffled = copy rising, rng = random.new(1)
   rng.shuffle(edit shuffled)
   quick = order_beside(supplier_count, sellers_with(rising.reversed()), 1).run("{title}, falling")
   for (name, stocks) in [("rising", rising), ("shuffled", shuffled)] {
     order_beside(supplier_count, sellers_with(stocks), 1)
       .run_like(quick, "{title}, {name}", plan => {
-        added(plan) == [3000]
-          and added(quick.plan) == [3000]
+        added(plan, named) == [3000]
+          and added(quick.answer, named) == [3000]
           and plan.is_sure
           and plan.shortfall == 0
-          and substitutes(plan) == substitutes(quick.plan)
+          and substitutes(plan) == substitutes(quick.answer)
       })
   }
 }
@@ -64,8 +60,11 @@ fn check_every_order(size: Int, seller_count: Int, has_ties: Bool) {
   quick = orders[0].run("{title}, falling")
   for at, name in ["rising", "shuffled"] {
     orders[1 + at].run_like(quick, "{title}, {name}", plan => {
-      is_same = keys(plan).sorted() == keys(quick.plan).sorted()
-      added(plan).size == size and plan.is_sure and plan.shortfall == 0 and (has_ties or is_same)
+      is_same = keys(plan).sorted() == keys(quick.answer).sorted()
+      added(plan, orders[0].named).size == size
+        and plan.is_sure
+        and plan.shortfall == 0
+        and (has_ties or is_same)
     })
   }
 }

@@ -4,12 +4,11 @@
 
 import fullset { Checklist, Requirement, check_groups }
 import random
-import tasks
+import ./support/timing { run_timed }
 
 // Each bit of `licenses` says whether the person holds one.
 data Person { grade: Int, years: Int, licenses: Int, quantity: Int }
 data Job { lowest: Int, highest: Int, years: Int, licenses: Int }
-data TooSlow { title: Text }
 
 const person_count = 6000
 const job_count = 300
@@ -69,16 +68,9 @@ fn check_speed(shape: Shape, most_units: Int, has_substitutes: Bool, is_short: B
 
   title =
     "{shape.name}, up to {most_units} units, substitutes: {has_substitutes}, short: {is_short}"
+  Console.print("{title}, with no places: {least}")
   checklist = Checklist { requirements, quantity: quantity_of }
-  limits = tasks.Limits { cpu: :total(least * most_slowdown) }
-  _ = tasks.isolated(
-    limits: limits,
-    () => check_groups(people, _ => 0, checklist),
-  ) catch tasks.StopReport(_) {
-    fail TooSlow { title }
-  }
-
-  Console.print("{title}: {Clock.monotonic() - start - least}, and {least} with no places")
+  _ = run_timed(title, least * most_slowdown, () => check_groups(people, _ => 0, checklist))
 }
 
 fn main() {

@@ -1,77 +1,22 @@
-// Draws large inputs for plans, and times them. None should take more than a few seconds when
-// optimized, and one that takes a minute is stopped.
+// Reads a plan whose groups have numbers as their keys.
 
-import fullset { Checklist, Plan, Requirement, plan_groups }
-import random
-import tasks
+import fullset { Plan }
 
-// Each bit of `marks` says whether the part has some certificate. They make nearly every row
-// different from the others.
-pub data Row { supplier: Int, size: Int, marks: Int }
-data WrongAnswer { title: Text }
-data Stopped { title: Text, why: Text }
+pub fn numbers(first: Int, count: Int) -> List<Int> { List.filled_by(count, at => first + at) }
 
-pub const size_count = 300
-const rows_each = 2000
+pub fn keys(plan: Plan<Int>) -> List<Int> { plan.groups.map(group => group.key) }
 
-fn fits(row: Row, smallest: Int, largest: Int, marks: Int) -> Bool {
-  smallest <= row.size <= largest and (row.marks & marks) == marks
+// Returns the keys of the plan's groups that weren't named.
+pub fn added(plan: Plan<Int>, named: [Int]) -> List<Int> {
+  known = Set.of(named)
+  keys(plan).filter(key => not known.has(key))
 }
 
-// What a requirement accepts, besides or instead of its own size.
-pub type Shape = own_size | next_size | any_larger | marked_substitutes | marked_or_larger
-
-pub fn Shape.checklist(self, count: Int) -> Checklist<Row> {
-  requirements = List.filled_by(size_count, size => {
-    own = Requirement<Row> { name: "{size}", test: fits(_, size, size, 0), count }
-    mark = 1 << (size % 60)
-    match self {
-      :own_size => own
-      :next_size => Requirement { ..own, substitutes: [fits(_, size + 1, size + 1, 0)] }
-      :any_larger => Requirement { ..own, test: fits(_, size, size_count, 0) }
-      :marked_substitutes => Requirement {
-        ..own,
-        substitutes: [fits(_, size / 2, size_count, mark)],
-      }
-      :marked_or_larger => Requirement { ..own, test: fits(_, size, size_count, mark) }
-    }
-  })
-
-  Checklist { requirements }
-}
-
-// The sizes are drawn, except that the last `even` suppliers have them in turn, with every mark.
-pub fn draw_rows(supplier_count: Int, even: Int) -> List<Row> {
-  var rng = random.new(1)
-  List.filled_by(supplier_count * rows_each, at => {
-    supplier = at / rows_each
-    if supplier >= supplier_count - even {
-      return Row { supplier, size: at % size_count, marks: -1 }
-    }
-
-    marks = rng.below(1 << 60) | rng.below(1 << 60) | rng.below(1 << 60)
-    Row { supplier, size: rng.below(size_count), marks }
-  })
-}
-
-pub fn run(
-  title: Str,
-  rows: [Row],
-  checklist: Checklist<Row>,
-  is_right: fn(Plan<Int>) -> Bool,
-  named: [Int] = [],
-) {
-  start = Clock.monotonic()
-  limits = tasks.Limits { cpu: :total(60s) }
-  plan = tasks.isolated(
-    limits: limits,
-    () => plan_groups(rows, row => row.supplier, checklist, named),
-  ) catch tasks.StopReport(why) {
-    fail Stopped { title, why: "{why}" }
-  }
-
-  Console.print("{title}: {Clock.monotonic() - start}")
-  if not is_right(plan) { fail WrongAnswer { title } }
+pub fn substitutes(plan: Plan<Int>) -> Int {
+  plan.groups
+    .flat_map(group => group.placements)
+    .filter(placement => placement.is_substitute)
+    .sum(placement => placement.count)
 }
 
 pub fn has_everything(plan: Plan<Int>, group_count: Int) -> Bool {
