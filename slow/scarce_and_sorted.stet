@@ -1,7 +1,7 @@
-// Runs the further cases of two scripts in test/, which would take each of them past a minute.
+// Runs the cases that would take test/scarce_parts.stet and test/sorted_sellers.stet past a minute.
 
-import ../test/scarce_parts { check_drawn_order, check_one_more_part }
-import ../test/sorted_sellers { check_one_of_2000 }
+import ../test/support/scarce_checks { check_drawn_order, check_one_more_part }
+import ../test/support/seller_checks { check_one_of_2000 }
 
 fn main() {
   check_one_more_part(100, 100_000, 600)
