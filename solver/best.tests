@@ -1,4 +1,5 @@
 import random
+import ./drawn_lots { draw_lot }
 
 fn single(suits: [Int]) -> Lot { Lot { quantity: 1, suits } }
 
@@ -39,9 +40,7 @@ test "tight problems are solved, and the same places stay unfilled in any order"
   var rng = random.new(seed)
   needs = List<Count>.filled_by(1 + rng.below(30), _ => rng.below(9))
   var lots = List.filled_by(rng.below(3 * needs.size), _ => {
-    fits = Set.of(List.filled_by(rng.below(4), _ => rng.below(needs.size))).keys()
-    split = rng.below(fits.size + 1)
-    Lot { quantity: rng.below(6), suits: fits[..split], stands_in_for: fits[split..] }
+    draw_lot(edit rng, needs.size, fit_counts: [0, 1, 2, 3], quantities: [0, 1, 2, 3, 4, 5])
   })
 
   unfilled = best_assignment(lots, needs).unfilled

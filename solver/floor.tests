@@ -1,7 +1,7 @@
 import random
-import ./assignment { Lot }
 import ./best { best_assignment }
 import ./catalog { Catalog }
+import ./drawn_lots { draw_lot }
 import ./search { fewest_substitutes }
 
 test "a floor is never too high, and is exact for a choice whose bids it was given" (seed: u64) {
@@ -10,13 +10,7 @@ test "a floor is never too high, and is exact for a choice whose bids it was giv
   needs = List<Count>.filled_by(1 + rng.below(8), _ => scale * rng.below(4))
   for _ in 0..6 {
     lots = List.filled_by(rng.below(2 * needs.size), _ => {
-      fits = Set.of(List.filled_by(1 + rng.below(3), _ => rng.below(needs.size))).keys()
-      split = rng.below(fits.size + 1)
-      Lot {
-        quantity: scale * (1 + rng.below(2)),
-        suits: fits[..split],
-        stands_in_for: fits[split..],
-      }
+      draw_lot(edit rng, needs.size, fit_counts: [1, 2, 3], quantities: [scale, 2 * scale])
     })
 
     listed.add(lots, lots.size)

@@ -1,6 +1,7 @@
 import random
 import ./assignment { Lot }
 import ./best { best_assignment }
+import ./drawn_lots { draw_lot }
 
 fn catalog_of(groups: [List<Lot>]) -> Catalog {
   var listed = Catalog.new()
@@ -17,9 +18,7 @@ test "a later group's unit can make all the earlier ones move" {
 
 fn draw_groups(edit rng: random.Rng, requirement_count: Int) -> List<List<Lot>> {
   List.filled_by(12, _ => List.filled_by(rng.below(requirement_count), _ => {
-    fits = Set.of(List.filled_by(rng.below(4), _ => rng.below(requirement_count))).keys()
-    split = rng.below(fits.size + 1)
-    Lot { quantity: 1 + rng.below(4), suits: fits[..split], stands_in_for: fits[split..] }
+    draw_lot(edit rng, requirement_count, fit_counts: [0, 1, 2, 3], quantities: [1, 2, 3, 4])
   }))
 }
 
