@@ -310,7 +310,6 @@ fn Checklist.judge<Item, K: Copy>(
 
   prove needs == @requirements.map(requirement => requirement.count)
   lacks = @lacks(best)
-  prove @lists_lacks(placements, lacks)
   miss = NearMiss { key, shortfall: best.shortfall, lacks, placements, forbidden: group.forbidden }
   (:near_miss(miss), best.is_scarce)
 }

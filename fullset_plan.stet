@@ -226,13 +226,9 @@ fn Checklist.could_supply<Item, K: Key>(
 fn Checklist.is_useful(self, item: Item, marks: [Bool]) -> Bool {
   claim result or @is_useless(item, marks)
 
-  prove @units(item) == @quantity(item)
   if @quantity(item) <= 0 { return false }
   for at, requirement in @requirements {
-    invariant every r in 0..at { marks.get(r) != true or not @requirements[r].accepts(item) }
-
     if marks.get(at) != true { continue }
-    prove requirement.prefers(item) == requirement.test(item)
     if requirement.test(item) or passes_any(requirement.substitutes, item) { return true }
   }
 
@@ -271,12 +267,7 @@ fn contributions<Item, K: Key + Copy>(
   claim divides(items, key, placements, result)
 
   var groups = keys.keys().map(group_key => Contribution { key: group_key, placements: [] })
-  for done, placement in placements {
-    invariant groups.size == keys.size and every i, group in groups { group.key == keys.key_at(i) }
-    invariant every group in groups {
-      group.placements == placements_of(items, key, placements[..done], group.key)
-    }
-
+  for placement in placements {
     at = keys.position(key(items[placement.item])) else panic("only chosen groups are placed")
     groups[at].placements.push(placement)
   }

@@ -192,7 +192,6 @@ proof fn stays_near_miss<Item, K: Key>(
   if not checklist.has_everything(shuffled, members_of(shuffled, key, miss.key), other) { return }
   same_units_placed(checklist, items, shuffled, key, miss.key, miss.placements, other.placements)
   prove every r in 0..checklist.requirements.size { checklist.unfilled(miss.placements, r) == 0 }
-  prove miss.lacks.is_empty()
   at = miss.forbidden[0]
   prove 0 <= at < items.size
     and key(items[at]) == miss.key

@@ -213,6 +213,8 @@ proof fn same_settled_lacks<Item, K: Key>(
   } by {
     // Both settle the same lots, in two orders.
     permutation_transitive(a.lots, table, other_table)
+
+    // The second table in turn is a shuffle of the second settlement's lots.
     permutation_transitive(a.lots, other_table, b.lots)
     settles_one_way(
       a.lots,

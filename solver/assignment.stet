@@ -169,8 +169,6 @@ pub fn fill_limit(lots: [Lot], needs: [Count], is_scarce: [Bool]) -> i128 {
 
   var limit = supply_for(lots, is_scarce)
   for at, need in needs {
-    invariant limit == marked_limit(lots, needs[..at], is_scarce)
-
     if not is_scarce[at] { limit += need }
   }
 

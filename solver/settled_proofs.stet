@@ -95,22 +95,6 @@ proof fn limit_is_reached(lots: [Lot], needs: [Count], shares: [Share], marks: [
   all = range_list(0, needs.size)
   rest = all.sum(r => units_for(shares, r) * Int(marks.get(r) != true))
   prove total_units(shares) == marked_units(shares, marks) + rest
-  prove rest <= unmarked_needs(needs, marks)
-  prove every r, need in needs {
-    if not marks[r] and units_for(shares, r) < need { rest < unmarked_needs(needs, marks) }
-  } by {
-    sum_less(
-      all,
-      other => units_for(shares, other) * Int(marks.get(other) != true),
-      other => if marks.get(other) == true { 0 } else { needs.get(other) else 0 },
-      r,
-    )
-  }
-}
-
-proof fn sum_less(xs: [Int], f: fn(Int) -> Int, g: fn(Int) -> Int, at: Int) {
-  require every x in xs { f(x) <= g(x) }, 0 <= at < xs.size, f(xs[at]) < g(xs[at])
-  claim xs.sum(f) < xs.sum(g)
 }
 
 spec fn both(a: [Bool], b: [Bool]) -> List<Bool> {
@@ -410,10 +394,7 @@ proof fn same_units_for(
   claim units_for(a.shares, r) == units_for(b.shares, r)
 
   // Both answers have a mark for each requirement.
-  prove a.is_scarce.size == needs.size and b.is_scarce.size == needs.size by {
-    unfold is_shown(lots, needs, a)
-    unfold is_shown(shuffled, needs, b)
-  }
+  prove a.is_scarce.size == needs.size and b.is_scarce.size == needs.size
 
   // Both fill the most places, and the marks that they have in common show that too.
   marks = both(a.is_scarce, b.is_scarce)
@@ -443,6 +424,9 @@ proof fn same_units_for(
     )
   }
 
+  // In the first answer, the charges at the two cuts differ by this requirement's units.
   moving_the_cut(lots, a.shares, marks, r)
+
+  // So they do in the second.
   moving_the_cut(shuffled, b.shares, marks, r)
 }
